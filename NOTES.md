@@ -1,0 +1,17 @@
+# Notes
+
+## Open questions about the spec
+- **What supports a member whose removal is held?** A membership ends with its last support, yet a large removal has to wait. We let the rule's support last until the removal is confirmed: the membership names that rule, and the hold that keeps it.
+- **Does leaving the company end an exception?** The spec keeps exceptions "until they expire", so it doesn't, and one can be given to a contractor who was never on the roster. Such a member is listed with `on_roster: false`.
+- **Do transfers count toward the threshold?** We count them, and people who have an exception too. Otherwise a wrong roster would empty a group, unconfirmed, on the day that the handovers ran out.
+- **Should small removals add up over several nights?** Each roster is judged alone, unless removals are already held. So a group can shrink by its threshold every night.
+- **Can an exception keep someone out of a group?** The spec only has exceptions that support a membership, so no.
+
+## Rules that must always hold
+1. Everyone whose job meets a group's rule is in that group.
+2. Every membership names the rule, exception or handover that supports it, and ends when the last one does.
+3. Submitting the same roster twice changes nothing.
+4. Removals beyond a group's threshold never take effect until an administrator confirms them.
+5. Someone who changes jobs keeps their old access for the handover period, and someone who leaves doesn't.
+6. No roster ends an exception, and no exception outlasts its expiry.
+7. Only an administrator changes a group's rules or its exceptions.
