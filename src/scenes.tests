@@ -1,0 +1,39 @@
+// Helpers for the tests that run the real server on a simulated network, disk and clock.
+import json
+import server/scenarios { Reply, TestClient, as_user }
+import ./main
+
+pub fn with_server(scene: fn()) {
+  scenarios.run(
+    main.main,
+    settings: [
+      "ADMIN_TOKENS=admin:admin-token-0123456789",
+      "ROSTER_TOKENS=nightly:nightly-token-0123456789",
+      "READER_TOKENS=reader:reader-token-0123456789",
+    ],
+    scene,
+  )
+}
+
+pub fn client(name: Str) -> TestClient {
+  as_user(name).with_header("authorization", "Bearer {name}-token-0123456789")
+}
+
+pub fn admin() -> TestClient { client("admin") }
+pub fn nightly() -> TestClient { client("nightly") }
+pub fn reader() -> TestClient { client("reader") }
+
+// Submits a roster of ids and departments, such as "ann:sales bo:legal".
+pub fn submit(people: Str) -> Reply {
+  entries = people.words().map(word => {
+    (id, department) = word.cut(':')
+    json.object()
+      .put("id", id)
+      .put("department", department else panic("no department"))
+      .put("location", "Oslo")
+      .put("level", 1)
+      .finish()
+  })
+
+  nightly().put("/roster", `{"people":[` + entries.join(",") + "]}")
+}
