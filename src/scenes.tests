@@ -37,3 +37,12 @@ pub fn submit(people: Str) -> Reply {
 
   nightly().put("/roster", `{"people":[` + entries.join(",") + "]}")
 }
+
+pub const sales_rule = `{"name":"sales","departments":["Sales"]}`
+
+// `rules` is the items of a JSON list.
+pub fn policy_with(rules: Str) -> Text { "\{\"rules\":[{rules}]}" }
+
+pub fn put_group(name: Str, rules: Str) -> Reply {
+  admin().put("/groups/{name}", policy_with(rules))
+}

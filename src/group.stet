@@ -1,0 +1,4 @@
+// A group, as it's stored.
+import ./policy { Policy }
+
+pub data Group { policy: Policy }

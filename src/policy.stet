@@ -1,0 +1,51 @@
+// What an administrator writes for a group: the rules that say who belongs in it.
+import json { Json }
+import ./staff { Job, Label, Name }
+
+// An empty list is refused, since it could be meant as either "any" or "none".
+pub type Choices = List<Label> where it.size > 0, "can't be empty"
+
+// A job has to meet every condition that's given, so a rule with none admits all staff.
+pub data Rule {
+  name: Name,
+  departments: Choices? = none,
+  locations: Choices? = none,
+  min_level: Int? = none,
+  max_level: Int? = none,
+}
+
+// A null is refused, so that a script's unset variable can't widen a rule.
+pub Rule is Json { null_is_none = false }
+
+pub fn Rule.admits(self, job: Job) -> Bool {
+  claim result
+    == not ((@departments is some(departments)
+        and every each in departments { each != job.department })
+      or (@locations is some(locations) and every each in locations { each != job.location })
+      or (@min_level is some(lowest) and job.level < lowest)
+      or (@max_level is some(highest) and job.level > highest))
+
+  (@min_level else job.level) <= job.level <= (@max_level else job.level)
+    and allows(@departments, job.department)
+    and allows(@locations, job.location)
+}
+
+fn allows(condition: Choices?, label: Label) -> Bool {
+  choices = condition else return true
+  choices.has(label)
+}
+
+pub data Policy is Json { rules: List<Rule> }
+
+pub data BadRule { at: Int, fault: Fault }
+pub type Fault = name_used_twice | levels_reversed
+
+pub fn Policy.validate(self) {
+  var names = Set<Text>()
+  for at, rule in @rules {
+    if not names.add(rule.name) { fail BadRule { at, fault: :name_used_twice } }
+    if rule.min_level is some(lowest) and rule.max_level is some(highest) and lowest > highest {
+      fail BadRule { at, fault: :levels_reversed }
+    }
+  }
+}

@@ -1,0 +1,57 @@
+// Creating, changing and deleting groups.
+import error
+import json { Json }
+import server/http { Request, Response }
+import server/verbs { Verbs }
+import /src/access { Admin, Reader }
+import /src/group { Group }
+import /src/policy { BadRule, Policy }
+import /src/staff { Name }
+import /src/state { database }
+
+pub fn add_routes(edit router: http.Router<Text>) {
+  router.read("GET /groups", list)
+  router.read("GET /groups/:name", show)
+  router.write("PUT /groups/:name", define)
+  router.write("DELETE /groups/:name", delete)
+}
+
+data GroupView is Json { group: Text, policy: Policy }
+data Groups is Json { groups: List<GroupView> }
+
+fn list(_: Reader, request: Request) -> Groups {
+  database.read(request, state => Groups {
+    groups: state.groups.all()
+      .map(row => GroupView { group: row.key(), policy: row.value().policy }),
+  })
+}
+
+fn show(_: Reader, request: Request, name: Name) -> Policy {
+  error.found(database.read(request, state => state.groups.read(name, group => group.policy)))
+}
+
+fn refusal(bad: BadRule) -> error.Error {
+  reason = match bad.fault {
+    :name_used_twice => error.bad_request("Two rules have the same name.", code: "duplicate_rule")
+    :levels_reversed => error.bad_request("min_level is over max_level.", code: "levels_reversed")
+  }
+
+  error.with_field(reason, "rules[{bad.at}]")
+}
+
+fn define(by: Admin, request: Request, name: Name, policy: Policy) -> Response {
+  policy.validate() catch bad { fail refusal(bad) }
+  database.write(request, by.caller, (state, _) => {
+    status: u16 = if state.groups.has(name) { 200 } else { 201 }
+    state.groups.put(name, Group { policy })
+    http.json_of(status, policy)
+  })
+}
+
+fn delete(by: Admin, request: Request, name: Name) -> Response {
+  database.write(request, by.caller, (state, _) => {
+    if not state.groups.has(name) { fail error.not_found() }
+    state.groups.remove(name)
+    http.empty(204)
+  })
+}

@@ -1,0 +1,42 @@
+import server/scenarios
+import /src/scenes { admin, nightly, policy_with, put_group, reader, sales_rule, with_server }
+
+with scenarios
+
+test "a group is created, changed and deleted" {
+  with_server(() => {
+    expect put_group("crm", sales_rule).status() == 201
+    expect reader().get("/groups/crm").text_at("rules.0.departments.0") == "sales"
+    expect put_group("crm", `{"name":"all"}`).status() == 200
+    expect reader().get("/groups").text_at("groups.0.policy.rules.0.name") == "all"
+    expect admin().delete("/groups/crm").status() == 204
+    expect admin().delete("/groups/crm").status() == 404
+    expect reader().get("/groups/crm").status() == 404
+  })
+}
+
+test "a rule that looks like a slip is refused" {
+  with_server(() => {
+    for rules in [
+      `{"name":"a","department":["sales"]}`,
+      `{"name":"a","departments":null}`,
+      `{"name":"a","departments":[]}`,
+      `{"name":"a","min_level":3,"max_level":2}`,
+      `{"name":"a"},{"name":"a"}`,
+    ] {
+      expect put_group("crm", rules).status() == 400
+    }
+
+    expect reader().get("/groups").int_at("groups.size") == 0
+  })
+}
+
+test "only an administrator changes a group" {
+  with_server(() => {
+    _ = put_group("crm", sales_rule)
+    for caller in [reader(), nightly()] {
+      expect caller.put("/groups/crm", policy_with("")).status() == 403
+      expect caller.delete("/groups/crm").status() == 403
+    }
+  })
+}
