@@ -8,12 +8,14 @@ import server/http
 import server/saved_state
 import ./access
 import ./routes/groups
+import ./routes/members
 import ./routes/roster
 import ./state { database }
 
 fn add_routes(edit router: http.Router<Text>) {
   roster.add_routes(edit router)
   groups.add_routes(edit router)
+  members.add_routes(edit router)
   router.health("/healthz", () => true)
 }
 

@@ -1,6 +1,6 @@
 // What an administrator writes for a group: the rules that say who belongs in it.
 import json { Json }
-import ./staff { Job, Label, Name }
+import ./staff { Job, Label, Name, Roster }
 
 // An empty list is refused, since it could be meant as either "any" or "none".
 pub type Choices = List<Label> where it.size > 0, "can't be empty"
@@ -36,6 +36,28 @@ fn allows(condition: Choices?, label: Label) -> Bool {
 }
 
 pub data Policy is Json { rules: List<Rule> }
+
+pub type RuleNames = List<Text> where it.size > 0
+
+// Returns everyone on the roster whom a rule admits, with the names of the rules that do.
+pub fn Policy.matches(self, roster: Roster) -> Map<Text, RuleNames> {
+  var matches = Map<Text, RuleNames>()
+  for person, job in roster {
+    names = @rules_admitting(job)
+    if names.size > 0 { matches[person] = names }
+  }
+
+  matches
+}
+
+pub fn Policy.rules_admitting(self, job: Job) -> List<Text> {
+  var names = List<Text>()
+  for rule in @rules {
+    if rule.admits(job) { names.push(rule.name) }
+  }
+
+  names
+}
 
 pub data BadRule { at: Int, fault: Fault }
 pub type Fault = name_used_twice | levels_reversed

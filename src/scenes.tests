@@ -46,3 +46,14 @@ pub fn policy_with(rules: Str) -> Text { "\{\"rules\":[{rules}]}" }
 pub fn put_group(name: Str, rules: Str) -> Reply {
   admin().put("/groups/{name}", policy_with(rules))
 }
+
+// Returns the members' ids, with spaces between them.
+pub fn members_of(group: Str) -> Text {
+  reply = reader().get("/groups/{group}/members")
+  List.filled_by(reply.int_at("members.size"), i => reply.text_at("members.{i}.person")).join(" ")
+}
+
+// Returns a member's supports, as JSON.
+pub fn support_of(group: Str, person: Str) -> Text {
+  reader().get("/groups/{group}/members/{person}").json_at("supports")
+}

@@ -4,15 +4,16 @@ import json { Json }
 import server/http { Request, Response }
 import server/verbs { Verbs }
 import /src/access { Admin, Reader }
-import /src/group { Group }
+import /src/directory
 import /src/policy { BadRule, Policy }
 import /src/staff { Name }
 import /src/state { database }
+import ./limits
 
 pub fn add_routes(edit router: http.Router<Text>) {
   router.read("GET /groups", list)
   router.read("GET /groups/:name", show)
-  router.write("PUT /groups/:name", define)
+  router.with(limits.bulk, bulk => bulk.write("PUT /groups/:name", define))
   router.write("DELETE /groups/:name", delete)
 }
 
@@ -43,14 +44,17 @@ fn define(by: Admin, request: Request, name: Name, policy: Policy) -> Response {
   policy.validate() catch bad { fail refusal(bad) }
   database.write(request, by.caller, (state, _) => {
     status: u16 = if state.groups.has(name) { 200 } else { 201 }
-    state.groups.put(name, Group { policy })
-    http.json_of(status, policy)
+    http.json_of(status, directory.define_group(edit state, name, policy))
   })
 }
 
 fn delete(by: Admin, request: Request, name: Name) -> Response {
   database.write(request, by.caller, (state, _) => {
-    if not state.groups.has(name) { fail error.not_found() }
+    // Deleting a group with members would be a way around its threshold.
+    if not error.found(state.groups.read(name, group => group.standings.is_empty())) {
+      fail error.conflict("The group still has members.", code: "not_empty")
+    }
+
     state.groups.remove(name)
     http.empty(204)
   })

@@ -1,5 +1,7 @@
 import server/scenarios
-import /src/scenes { admin, nightly, policy_with, put_group, reader, sales_rule, with_server }
+import /src/scenes {
+  admin, nightly, policy_with, put_group, reader, sales_rule, submit, with_server,
+}
 
 with scenarios
 
@@ -38,5 +40,13 @@ test "only an administrator changes a group" {
       expect caller.put("/groups/crm", policy_with("")).status() == 403
       expect caller.delete("/groups/crm").status() == 403
     }
+  })
+}
+
+test "a group that has members isn't deleted" {
+  with_server(() => {
+    _ = put_group("crm", sales_rule)
+    _ = submit("ann:sales")
+    expect admin().delete("/groups/crm").text_at("error") == "not_empty"
   })
 }

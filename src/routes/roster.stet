@@ -4,11 +4,13 @@ import json { Json }
 import server/http { Request, Response }
 import server/verbs { Verbs }
 import /src/access { Submitter }
+import /src/directory { Changes }
 import /src/staff { Job, Label, Name, Roster }
 import /src/state { database }
+import ./limits
 
 pub fn add_routes(edit router: http.Router<Text>) {
-  router.with(http.Options { max_body: 32 << 20, time_limit: 5m, cpu: 10s }, large => {
+  router.with(http.Options { ..limits.bulk, max_body: 32 << 20 }, large => {
     large.write("PUT /roster", replace_roster)
   })
 }
@@ -37,25 +39,25 @@ fn Submission.roster(self) -> Roster {
   roster
 }
 
-data Report is Json { people: Int, hired: Int, transferred: Int, departed: Int }
+data Report is Json {
+  people: Int,
+  hired: Int,
+  transferred: Int,
+  departed: Int,
+  groups: List<Changes>,
+}
 
 fn replace_roster(by: Submitter, request: Request, submission: Submission) -> Response {
   roster = submission.roster()
   database.write(request, by.caller, (state, _) => {
     previous = state.people.all().to_map()
-    for id, _ in previous {
-      if not roster.has(id) { state.people.remove(id) }
-    }
-
-    for id, job in roster {
-      if previous.get(id) != job { state.people.put(id, job) }
-    }
-
+    groups = directory.submit_roster(edit state, roster)
     http.json_of(200, Report {
       people: roster.size,
       hired: roster.count((id, _) => not previous.has(id)),
       transferred: roster.count((id, job) => previous.get(id) is some(was) and was != job),
       departed: previous.count((id, _) => not roster.has(id)),
+      groups,
     })
   })
 }

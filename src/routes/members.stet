@@ -1,0 +1,61 @@
+// Reading memberships, by group or by person.
+import error
+import json { Json }
+import server/http { Request }
+import server/verbs { Verbs }
+import /src/access { Reader }
+import /src/membership { Support }
+import /src/staff { Job, Name }
+import /src/state { State, database }
+
+pub fn add_routes(edit router: http.Router<Text>) {
+  router.read("GET /groups/:name/members", list)
+  router.read("GET /groups/:name/members/:person", show)
+  router.read("GET /people/:person", show_person)
+}
+
+fn supports_of(state: State, name: Str, person: Str) -> List<Support> {
+  standing = error.found(state.groups.read(name, group => copy group.standings.get(person)))
+  membership.supports(standing)
+}
+
+data Member is Json { person: Text, supports: List<Support> }
+
+fn find_member(state: State, name: Str, person: Str) -> Member? {
+  supports = supports_of(state, name, person)
+  if supports.is_empty() { return none }
+  Member { person, supports }
+}
+
+data Members is Json { members: List<Member> }
+
+// The list has no pages, so that a program that copies it to another system sees one moment.
+fn list(_: Reader, request: Request, name: Name) -> Members {
+  database.read(request, state => {
+    var people = error.found(state.groups.read(name, group => group.standings.keys()))
+    people.sort()
+    Members { members: people.filter_map(person => find_member(state, name, person)) }
+  })
+}
+
+fn show(_: Reader, request: Request, name: Name, person: Name) -> Member {
+  error.found(database.read(request, state => find_member(state, name, person)))
+}
+
+data Membership { group: Text, supports: List<Support> }
+data Person { person: Text, job: Job?, memberships: List<Membership> }
+Person is Json { writes_null = true }
+
+fn show_person(_: Reader, request: Request, person: Name) -> Person {
+  database.read(request, state => {
+    var memberships = List<Membership>()
+    for name in state.groups.all().keys() {
+      supports = supports_of(state, name, person)
+      if not supports.is_empty() { memberships.push(Membership { group: name, supports }) }
+    }
+
+    job = state.people.get(person)
+    if job is none and memberships.is_empty() { fail error.not_found() }
+    Person { person, job, memberships }
+  })
+}

@@ -1,0 +1,43 @@
+import server/scenarios { anonymous }
+import /src/scenes { members_of, put_group, reader, sales_rule, submit, support_of, with_server }
+
+with scenarios
+
+test "people join and leave as the roster changes" {
+  with_server(() => {
+    _ = put_group("crm", sales_rule)
+    expect submit("bo:sales ann:sales cy:legal").json_at("groups.0.joined") == `["ann","bo"]`
+    report = submit("ann:sales cy:sales")
+    expect report.json_at("groups.0.joined") == `["cy"]`
+    expect report.json_at("groups.0.left") == `["bo"]`
+    expect members_of("crm") == "ann cy"
+    expect reader().get("/groups/crm/members/bo").status() == 404
+    expect reader().get("/people/bo").status() == 404
+    expect reader().get("/people/cy").text_at("memberships.0.group") == "crm"
+    expect submit("cy:sales ann:sales").int_at("groups.size") == 0
+  })
+}
+
+test "a membership names each rule that supports it, and ends with the last" {
+  with_server(() => {
+    oslo_rule = `{"name":"oslo","locations":["Oslo"]}`
+    _ = submit("ann:sales")
+    expect put_group("crm", "{sales_rule},{oslo_rule}").json_at("joined") == `["ann"]`
+    expect support_of("crm", "ann") == `[{"kind":"rule","rules":["sales","oslo"]}]`
+    expect put_group("crm", oslo_rule).json_at("left") == "[]"
+    expect support_of("crm", "ann") == `[{"kind":"rule","rules":["oslo"]}]`
+    expect put_group("crm", "").json_at("left") == `["ann"]`
+  })
+}
+
+test "an unknown group isn't shown as an empty one" {
+  with_server(() => { expect reader().get("/groups/crm/members").status() == 404 })
+}
+
+test "nothing is shown without a token" {
+  with_server(() => {
+    for path in ["/groups", "/groups/g", "/groups/g/members", "/groups/g/members/p", "/people/p"] {
+      expect anonymous().get(path).status() == 401
+    }
+  })
+}
