@@ -1,44 +1,77 @@
 // The changes that routes make to the stored groups, and what they report.
 import json { Json }
-import ./group { Group }
+import server/saved_state { Tx }
+import ./group { Group, Review }
 import ./policy { Policy }
 import ./staff { Roster }
 import ./state { State }
 
 // What one change did to one group. Each list is of people's ids, in order.
-pub data Changes is Json { group: Text, joined: List<Text> = [], left: List<Text> = [] }
+pub data Changes is Json {
+  group: Text,
+  joined: List<Text> = [],
+  left: List<Text> = [],
+  handed_over: List<Text> = [],
+  restored: List<Text> = [],  // They were on their way out, and a rule admits them again.
+}
 
-// Returns the changes to each group that had any.
-pub fn submit_roster(edit state: State, roster: Roster) -> List<Changes> {
-  for id in state.people.all().keys() {
+pub fn find_group(state: State, name: Str, now: Moment) -> Group? {
+  state.groups.read(name, group => group.as_of(now))
+}
+
+pub data RosterReport is Json {
+  people: Int,
+  hired: Int,
+  transferred: Int,
+  departed: Int,
+  groups: List<Changes>,  // only those that had any
+}
+
+pub fn submit_roster(edit state: State, edit tx: Tx, roster: Roster) -> RosterReport {
+  previous = state.people.all().to_map()
+  for id, _ in previous {
     if not roster.has(id) { state.people.remove(id) }
   }
 
   for id, job in roster {
-    if state.people.get(id) != job { state.people.put(id, job) }
+    if previous.get(id) != job { state.people.put(id, job) }
   }
 
-  var report = List<Changes>()
+  review = Review { previous, roster, now: tx.now }
+  var groups = List<Changes>()
   for name in state.groups.all().keys() {
-    group = state.groups.get(name) else panic("a listed group is there")
-    changes = save(edit state, name, group, group.reviewed(group.policy, roster))
-    if changes != (Changes { group: name }) { report.push(changes) }
+    group = find_group(state, name, tx.now) else panic("a listed group is there")
+    changes = save(edit state, name, group, group.reviewed(group.policy, review))
+    if changes != (Changes { group: name }) { groups.push(changes) }
   }
 
-  report
+  RosterReport {
+    people: roster.size,
+    hired: roster.count((id, _) => not previous.has(id)),
+    transferred: roster.count((id, job) => previous.get(id) is some(was) and was != job),
+    departed: previous.count((id, _) => not roster.has(id)),
+    groups,
+  }
 }
 
 // Creates or changes a group, and applies its rules to the latest roster.
-pub fn define_group(edit state: State, name: Str, policy: Policy) -> Changes {
-  group = state.groups.get(name) else Group.new(policy)
-  save(edit state, name, group, group.reviewed(policy, state.people.all().to_map()))
+pub fn define_group(edit state: State, edit tx: Tx, name: Str, policy: Policy) -> Changes {
+  roster = state.people.all().to_map()
+  review = Review { previous: roster, roster, now: tx.now }
+  group = find_group(state, name, tx.now) else Group.new(policy)
+  save(edit state, name, group, group.reviewed(policy, review))
 }
 
 fn save(edit state: State, name: Str, before: Group, take after: Group) -> Changes {
   var changes = Changes { group: name }
   for person in changed_people(before, after) {
-    if not before.standings.has(person) { changes.joined.push(person) }
-    if not after.standings.has(person) { changes.left.push(person) }
+    match (before.standings.get(person)?.status, after.standings.get(person)?.status) {
+      (none, _) => changes.joined.push(person)
+      (_, none) => changes.left.push(person)
+      (some(:matched), some(:matched)) => {}  // Only their rules differ.
+      (_, some(:matched)) => changes.restored.push(person)
+      (_, some(:handover(_))) => changes.handed_over.push(person)
+    }
   }
 
   if after != before or not state.groups.has(name) { state.groups.put(name, after) }

@@ -8,6 +8,7 @@ import server/http
 import server/saved_state
 import ./access
 import ./routes/groups
+import ./routes/handovers
 import ./routes/members
 import ./routes/roster
 import ./state { database }
@@ -16,6 +17,7 @@ fn add_routes(edit router: http.Router<Text>) {
   roster.add_routes(edit router)
   groups.add_routes(edit router)
   members.add_routes(edit router)
+  handovers.add_routes(edit router)
   router.health("/healthz", () => true)
 }
 
@@ -24,7 +26,7 @@ pub fn main() {
   host = settings.host("HOST") else "127.0.0.1"
   port = settings.port("PORT") else 8080
   tokens = access.tokens_from_env()
-  http_config = http.Config { max_body: 65_536, logged_params: ["name"] }
+  http_config = http.Config { max_body: 65_536, logged_params: ["name", "person"] }
 
   // Check the settings first, since opening the data may upgrade it, and that can't be undone.
   http_config.validate(host)

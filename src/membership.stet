@@ -1,14 +1,24 @@
-// Who is in a group, and why. A membership isn't stored: it's the supports that a person has.
+// Who is in a group, and why. A membership isn't stored: it's the supports that a person has at the
+// moment of asking, so it ends on time even if the job that clears expired rows is late.
 import json { Json }
 import ./group { Standing }
 
-pub type Support = rule(RuleSupport)
+pub type Support = rule(RuleSupport) | handover(HandoverSupport)
 pub data RuleSupport { rules: List<Text> }
+pub data HandoverSupport { rules: List<Text>, until: Moment }
 pub Support is Json { tag = :member("kind") }
 
 // Someone is a member exactly if this isn't empty.
-pub fn supports(standing: Standing?) -> List<Support> {
+pub fn supports(standing: Standing?, now: Moment) -> List<Support> {
   var found = List<Support>()
-  if standing is some(own) { found.push(:rule(RuleSupport { rules: own.rules })) }
+  if standing is some(own) and own.is_live(now) { found.push(support_from(own)) }
   found
+}
+
+fn support_from(standing: Standing) -> Support {
+  rules = standing.rules
+  match standing.status {
+    :matched => :rule(RuleSupport { rules })
+    :handover(until) => :handover(HandoverSupport { rules, until })
+  }
 }

@@ -1,4 +1,5 @@
-// What an administrator writes for a group: the rules that say who belongs in it.
+// What an administrator writes for a group: the rules that say who belongs in it, and how
+// people leave.
 import json { Json }
 import ./staff { Job, Label, Name, Roster }
 
@@ -35,7 +36,11 @@ fn allows(condition: Choices?, label: Label) -> Bool {
   choices.has(label)
 }
 
-pub data Policy is Json { rules: List<Rule> }
+pub type HandoverHours = Int where 0 <= it <= 365 * 24
+
+pub data Policy is Json { rules: List<Rule>, handover_hours: HandoverHours }
+
+pub fn Policy.handover(self) -> Duration { 1h * @handover_hours }
 
 pub type RuleNames = List<Text> where it.size > 0
 

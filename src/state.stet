@@ -7,12 +7,18 @@ import ./staff { Job }
 
 pub type State {
   pub people: store.Table<Text, Job> = store.Table(),  // the latest roster
-  pub groups: store.Table<Text, Group> = store.Table(),
+  pub groups: store.Table<Text, Group, store.InMemory, GroupIndexes> = store.Table(),
 }
 
 pub State is store.Tables
 
 pub const database = saved_state.Database<State>.new()
+
+pub data GroupIndexes { expiry: store.Due }
+
+GroupIndexes is store.Indexes<Text, Group> {
+  fn add_keys(edit self, _name: Text, group: Group) { @expiry.add(group.next_expiry()) }
+}
 
 pub State is saved_state.Stored {
   // This runs after every change, whichever route or job made it. If a rule is broken, nothing is

@@ -42,16 +42,16 @@ fn refusal(bad: BadRule) -> error.Error {
 
 fn define(by: Admin, request: Request, name: Name, policy: Policy) -> Response {
   policy.validate() catch bad { fail refusal(bad) }
-  database.write(request, by.caller, (state, _) => {
+  database.write(request, by.caller, (state, tx) => {
     status: u16 = if state.groups.has(name) { 200 } else { 201 }
-    http.json_of(status, directory.define_group(edit state, name, policy))
+    http.json_of(status, directory.define_group(edit state, edit tx, name, policy))
   })
 }
 
 fn delete(by: Admin, request: Request, name: Name) -> Response {
-  database.write(request, by.caller, (state, _) => {
+  database.write(request, by.caller, (state, tx) => {
     // Deleting a group with members would be a way around its threshold.
-    if not error.found(state.groups.read(name, group => group.standings.is_empty())) {
+    if not error.found(directory.find_group(state, name, tx.now)).standings.is_empty() {
       fail error.conflict("The group still has members.", code: "not_empty")
     }
 

@@ -14,15 +14,15 @@ pub fn add_routes(edit router: http.Router<Text>) {
   router.read("GET /people/:person", show_person)
 }
 
-fn supports_of(state: State, name: Str, person: Str) -> List<Support> {
+fn supports_of(state: State, name: Str, person: Str, now: Moment) -> List<Support> {
   standing = error.found(state.groups.read(name, group => copy group.standings.get(person)))
-  membership.supports(standing)
+  membership.supports(standing, now)
 }
 
 data Member is Json { person: Text, supports: List<Support> }
 
-fn find_member(state: State, name: Str, person: Str) -> Member? {
-  supports = supports_of(state, name, person)
+fn find_member(state: State, name: Str, person: Str, now: Moment) -> Member? {
+  supports = supports_of(state, name, person, now)
   if supports.is_empty() { return none }
   Member { person, supports }
 }
@@ -31,15 +31,17 @@ data Members is Json { members: List<Member> }
 
 // The list has no pages, so that a program that copies it to another system sees one moment.
 fn list(_: Reader, request: Request, name: Name) -> Members {
+  now = Clock.now()
   database.read(request, state => {
     var people = error.found(state.groups.read(name, group => group.standings.keys()))
     people.sort()
-    Members { members: people.filter_map(person => find_member(state, name, person)) }
+    Members { members: people.filter_map(person => find_member(state, name, person, now)) }
   })
 }
 
 fn show(_: Reader, request: Request, name: Name, person: Name) -> Member {
-  error.found(database.read(request, state => find_member(state, name, person)))
+  now = Clock.now()
+  error.found(database.read(request, state => find_member(state, name, person, now)))
 }
 
 data Membership { group: Text, supports: List<Support> }
@@ -47,10 +49,11 @@ data Person { person: Text, job: Job?, memberships: List<Membership> }
 Person is Json { writes_null = true }
 
 fn show_person(_: Reader, request: Request, person: Name) -> Person {
+  now = Clock.now()
   database.read(request, state => {
     var memberships = List<Membership>()
     for name in state.groups.all().keys() {
-      supports = supports_of(state, name, person)
+      supports = supports_of(state, name, person, now)
       if not supports.is_empty() { memberships.push(Membership { group: name, supports }) }
     }
 

@@ -4,7 +4,7 @@ import json { Json }
 import server/http { Request, Response }
 import server/verbs { Verbs }
 import /src/access { Submitter }
-import /src/directory { Changes }
+import /src/directory
 import /src/staff { Job, Label, Name, Roster }
 import /src/state { database }
 import ./limits
@@ -39,25 +39,9 @@ fn Submission.roster(self) -> Roster {
   roster
 }
 
-data Report is Json {
-  people: Int,
-  hired: Int,
-  transferred: Int,
-  departed: Int,
-  groups: List<Changes>,
-}
-
 fn replace_roster(by: Submitter, request: Request, submission: Submission) -> Response {
   roster = submission.roster()
-  database.write(request, by.caller, (state, _) => {
-    previous = state.people.all().to_map()
-    groups = directory.submit_roster(edit state, roster)
-    http.json_of(200, Report {
-      people: roster.size,
-      hired: roster.count((id, _) => not previous.has(id)),
-      transferred: roster.count((id, job) => previous.get(id) is some(was) and was != job),
-      departed: previous.count((id, _) => not roster.has(id)),
-      groups,
-    })
+  database.write(request, by.caller, (state, tx) => {
+    http.json_of(200, directory.submit_roster(edit state, edit tx, roster))
   })
 }

@@ -1,0 +1,76 @@
+import server/scenarios { kill, move_clock, start, wait }
+import /src/scenes {
+  admin, members_of, nightly, put_group, reader, sales_rule, submit, support_of, with_server,
+}
+
+with scenarios
+
+// Ann moves out of sales, and Bo stays. The group's handover period is 48 hours.
+fn transfer_ann() {
+  _ = put_group("crm", sales_rule)
+  _ = submit("ann:sales bo:sales")
+  report = submit("ann:legal bo:sales")
+  expect report.json_at("groups.0.handed_over") == `["ann"]`
+  expect report.json_at("groups.0.left") == "[]"
+}
+
+test "a transfer keeps access for the handover period, which later rosters don't extend" {
+  with_server(() => {
+    transfer_ann()
+    support = support_of("crm", "ann")
+    expect support.starts_with(`[{"kind":"handover","rules":["sales"],"until":"2027-03-03T09:00`)
+    wait(47h)
+    expect submit("ann:legal bo:sales").int_at("groups.size") == 0
+    expect submit("ann:support bo:sales").int_at("groups.size") == 0
+    expect support_of("crm", "ann") == support
+    wait(1h)
+    expect members_of("crm") == "bo"
+  })
+}
+
+test "a handover ends while the server is down, and setting the clock back doesn't revive it" {
+  with_server(() => {
+    transfer_ann()
+    kill()
+    wait(49h)
+    start([])
+    expect members_of("crm") == "bo"
+    wait(5m)
+    move_clock(-24h)
+    expect members_of("crm") == "bo"
+  })
+}
+
+test "leaving the company earns no handover, and ends one" {
+  with_server(() => {
+    transfer_ann()
+    expect submit("").json_at("groups.0.left") == `["ann","bo"]`
+  })
+}
+
+test "someone who moves back is a member by rule again" {
+  with_server(() => {
+    transfer_ann()
+    expect submit("ann:sales bo:sales").json_at("groups.0.restored") == `["ann"]`
+    wait(49h)
+    expect support_of("crm", "ann") == `[{"kind":"rule","rules":["sales"]}]`
+  })
+}
+
+test "a group with no handover period drops a transfer at once" {
+  with_server(() => {
+    _ = put_group("crm", sales_rule, handover_hours: 0)
+    _ = submit("ann:sales")
+    expect submit("ann:legal").json_at("groups.0.left") == `["ann"]`
+  })
+}
+
+test "an administrator can end a handover early, but not a rule's membership" {
+  with_server(() => {
+    transfer_ann()
+    expect nightly().delete("/groups/crm/handovers/ann").status() == 403
+    expect admin().delete("/groups/crm/handovers/bo").status() == 404
+    expect admin().delete("/groups/crm/handovers/ann").status() == 204
+    expect members_of("crm") == "bo"
+  })
+}
