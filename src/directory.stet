@@ -1,7 +1,7 @@
 // The changes that routes make to the stored groups, and what they report.
 import json { Json }
 import server/saved_state { Tx }
-import ./group { Group, Review }
+import ./group { Group, Held, Review }
 import ./policy { Policy }
 import ./staff { Roster }
 import ./state { State }
@@ -12,7 +12,9 @@ pub data Changes is Json {
   joined: List<Text> = [],
   left: List<Text> = [],
   handed_over: List<Text> = [],
-  restored: List<Text> = [],  // They were on their way out, and a rule admits them again.
+  restored: List<Text> = [],  // They were on their way out, and that's been undone.
+  held: List<Text> = [],
+  hold: Text? = none,  // the id that confirms the removals in `held`
 }
 
 pub fn find_group(state: State, name: Str, now: Moment) -> Group? {
@@ -37,7 +39,7 @@ pub fn submit_roster(edit state: State, edit tx: Tx, roster: Roster) -> RosterRe
     if previous.get(id) != job { state.people.put(id, job) }
   }
 
-  review = Review { previous, roster, now: tx.now }
+  review = Review { previous, roster, now: tx.now, hold: tx.new_id() }
   var groups = List<Changes>()
   for name in state.groups.all().keys() {
     group = find_group(state, name, tx.now) else panic("a listed group is there")
@@ -57,9 +59,16 @@ pub fn submit_roster(edit state: State, edit tx: Tx, roster: Roster) -> RosterRe
 // Creates or changes a group, and applies its rules to the latest roster.
 pub fn define_group(edit state: State, edit tx: Tx, name: Str, policy: Policy) -> Changes {
   roster = state.people.all().to_map()
-  review = Review { previous: roster, roster, now: tx.now }
+  review = Review { previous: roster, roster, now: tx.now, hold: tx.new_id() }
   group = find_group(state, name, tx.now) else Group.new(policy)
   save(edit state, name, group, group.reviewed(policy, review))
+}
+
+// Returns none unless the group has such a hold.
+pub fn confirm_hold(edit state: State, name: Str, hold: Str, now: Moment) -> Changes? {
+  group = try find_group(state, name, now)
+  if not group.standings.any((_, standing) => standing.hold() == hold) { return none }
+  save(edit state, name, group, group.confirmed(hold, state.people.all().to_map(), now))
 }
 
 fn save(edit state: State, name: Str, before: Group, take after: Group) -> Changes {
@@ -69,8 +78,13 @@ fn save(edit state: State, name: Str, before: Group, take after: Group) -> Chang
       (none, _) => changes.joined.push(person)
       (_, none) => changes.left.push(person)
       (some(:matched), some(:matched)) => {}  // Only their rules differ.
-      (_, some(:matched)) => changes.restored.push(person)
+      (_, some(:matched)) | (some(:held_handover(_, _)), some(:handover(_))) =>
+        changes.restored.push(person)
       (_, some(:handover(_))) => changes.handed_over.push(person)
+      (_, some(:held(Held { hold, .. }) | :held_handover(_, hold))) => {
+        changes.held.push(person)
+        changes.hold = hold
+      }
     }
   }
 

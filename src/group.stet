@@ -1,18 +1,35 @@
 // A group, and who its rules have put in it. Only this module changes either, so that the two can't
 // drift apart.
 import server/store
-import ./policy { Policy, RuleNames }
+import ./policy { Percent, Policy, RuleNames }
 import ./staff { Job, Roster }
 
 // Why the roster has someone in a group. `rules` are those that admit them, or that last did.
 pub data Standing { rules: RuleNames, status: Status }
 
-pub type Status = matched | handover(until: Moment)
+pub type Status =
+  | matched
+  | handover(until: Moment)
+  // No rule admits them any more, but the old rules' support lasts until the hold is confirmed.
+  | held(Held)
+  // They left the roster during a handover. Confirming the hold would end it early.
+  | held_handover(until: Moment, hold: Text)
+
+// `old_job` and `handover_until` decide, at confirmation, whether any handover is still owed.
+pub data Held { hold: Text, old_job: Job?, handover_until: Moment }
 
 pub fn Standing.ends_at(self) -> Moment? {
   match @status {
-    :matched => none
-    :handover(until) => until
+    :matched | :held(_) => none
+    :handover(until) | :held_handover(until, _) => until
+  }
+}
+
+pub fn Standing.hold(self) -> Text? {
+  match @status {
+    :matched | :handover(_) => none
+    :held(held) => held.hold
+    :held_handover(_, hold) => hold
   }
 }
 
@@ -28,18 +45,23 @@ pub Group is store.Row
 pub fn Group.new(take policy: Policy) -> Group { Group { policy } }
 
 // What a group is reviewed against. When only its policy changes, the two rosters are the same.
-pub data Review { previous: read Roster, roster: read Roster, now: Moment }
+// `hold` is a new id, for any removals that have to wait.
+pub data Review { previous: read Roster, roster: read Roster, now: Moment, hold: Text }
 
 // Returns the group as it is under `policy`, which may be a new one, and the review's roster.
 pub fn Group.reviewed(self, policy: Policy, review: Review) -> Group {
   matches = policy.matches(review.roster)
-  handover_until = review.now + policy.handover()
+  percent = min(@policy.max_removal_percent, policy.max_removal_percent)
+  terms = Terms {
+    must_wait: @loses_over(percent, matches, review.roster),
+    handover_until: review.now + policy.handover(),
+  }
 
   var standings = Map<Text, Standing>()
   for person, rules in matches { standings[person] = Standing { rules, status: :matched } }
   for person, standing in @standings {
     if matches.has(person) { continue }
-    if review.unmatched(person, standing.status, handover_until) is some(status) {
+    if review.unmatched(person, standing.status, terms) is some(status) {
       standings[person] = Standing { rules: standing.rules, status }
     }
   }
@@ -47,12 +69,47 @@ pub fn Group.reviewed(self, policy: Policy, review: Review) -> Group {
   Group { policy, standings }
 }
 
+// Joiners and running handovers count on neither side, so they can't make a removal look small.
+fn Group.loses_over(self, percent: Percent, matches: Map<Text, RuleNames>, roster: Roster) -> Bool {
+  staying = @standings.count((person, _) => matches.has(person))
+  leaving = @standings.count((person, standing) => {
+    not matches.has(person) and (standing.ends_at() is none or not roster.has(person))
+  })
+
+  leaving * 100 > percent * (leaving + staying)
+}
+
+// How one review treats the members whom no rule admits.
+data Terms { must_wait: Bool, handover_until: Moment }
+
 // Returns the new status of a member whom no rule admits, or none if they lose their standing.
-fn Review.unmatched(self, person: Str, status: Status, handover_until: Moment) -> Status? {
+fn Review.unmatched(self, person: Str, status: Status, terms: Terms) -> Status? {
+  Terms { must_wait, handover_until } = terms
+  (old_job, job) = (@previous.get(person), @roster.get(person))
   match status {
-    :matched => handover_for(@previous.get(person), @roster.get(person), handover_until, @now)
-    :handover(until) => if @roster.has(person) { :handover(until) } else { none }
+    :matched if must_wait => :held(Held { hold: @hold, old_job, handover_until })
+    :matched => handover_for(old_job, job, handover_until, @now)
+    :handover(until) | :held_handover(until, _) if job is not none => :handover(until)
+    :handover(until) if must_wait => :held_handover(until, @hold)
+    :handover(_) => none
+    :held(_) | :held_handover(_, _) => status
   }
+}
+
+// Returns the group once the removals in `hold` have taken effect.
+pub fn Group.confirmed(self, hold: Str, roster: Roster, now: Moment) -> Group {
+  var standings = Map<Text, Standing>()
+  for person, standing in @standings {
+    if standing.hold() != hold {
+      standings[person] = standing
+    } else if standing.status is :held(held)
+        and handover_for(held.old_job, roster.get(person), held.handover_until, now)
+          is some(status) {
+      standings[person] = Standing { rules: standing.rules, status }
+    }
+  }
+
+  Group { policy: @policy, standings }
 }
 
 // Only a change of job earns a handover. Leaving the company doesn't, and nor does a rule's edit.

@@ -9,6 +9,7 @@ import server/saved_state
 import ./access
 import ./routes/groups
 import ./routes/handovers
+import ./routes/holds
 import ./routes/members
 import ./routes/roster
 import ./state { database }
@@ -18,6 +19,7 @@ fn add_routes(edit router: http.Router<Text>) {
   groups.add_routes(edit router)
   members.add_routes(edit router)
   handovers.add_routes(edit router)
+  holds.add_routes(edit router)
   router.health("/healthz", () => true)
 }
 
@@ -26,7 +28,7 @@ pub fn main() {
   host = settings.host("HOST") else "127.0.0.1"
   port = settings.port("PORT") else 8080
   tokens = access.tokens_from_env()
-  http_config = http.Config { max_body: 65_536, logged_params: ["name", "person"] }
+  http_config = http.Config { max_body: 65_536, logged_params: ["name", "person", "hold"] }
 
   // Check the settings first, since opening the data may upgrade it, and that can't be undone.
   http_config.validate(host)

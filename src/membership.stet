@@ -4,8 +4,10 @@ import json { Json }
 import ./group { Standing }
 
 pub type Support = rule(RuleSupport) | handover(HandoverSupport)
-pub data RuleSupport { rules: List<Text> }
-pub data HandoverSupport { rules: List<Text>, until: Moment }
+
+// A support with a `hold` would have ended, but that waits for an administrator.
+pub data RuleSupport { rules: List<Text>, hold: Text? = none }
+pub data HandoverSupport { rules: List<Text>, until: Moment, hold: Text? = none }
 pub Support is Json { tag = :member("kind") }
 
 // Someone is a member exactly if this isn't empty.
@@ -20,5 +22,7 @@ fn support_from(standing: Standing) -> Support {
   match standing.status {
     :matched => :rule(RuleSupport { rules })
     :handover(until) => :handover(HandoverSupport { rules, until })
+    :held(held) => :rule(RuleSupport { rules, hold: held.hold })
+    :held_handover(until, hold) => :handover(HandoverSupport { rules, until, hold })
   }
 }

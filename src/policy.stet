@@ -37,8 +37,14 @@ fn allows(condition: Choices?, label: Label) -> Bool {
 }
 
 pub type HandoverHours = Int where 0 <= it <= 365 * 24
+pub type Percent = Int where 0 <= it <= 100
 
-pub data Policy is Json { rules: List<Rule>, handover_hours: HandoverHours }
+// No field has a default, so that an edit which leaves one out can't loosen it.
+pub data Policy is Json {
+  rules: List<Rule>,
+  handover_hours: HandoverHours,
+  max_removal_percent: Percent,
+}
 
 pub fn Policy.handover(self) -> Duration { 1h * @handover_hours }
 

@@ -41,12 +41,12 @@ pub fn submit(people: Str) -> Reply {
 pub const sales_rule = `{"name":"sales","departments":["Sales"]}`
 
 // `rules` is the items of a JSON list.
-pub fn policy_with(rules: Str, handover_hours: Int = 48) -> Text {
-  "\{\"rules\":[{rules}],\"handover_hours\":{handover_hours}}"
+pub fn policy_with(rules: Str, handover_hours: Int = 48, percent: Int = 100) -> Text {
+  "\{\"rules\":[{rules}],\"handover_hours\":{handover_hours},\"max_removal_percent\":{percent}}"
 }
 
-pub fn put_group(name: Str, rules: Str, handover_hours: Int = 48) -> Reply {
-  admin().put("/groups/{name}", policy_with(rules, handover_hours))
+pub fn put_group(name: Str, rules: Str, handover_hours: Int = 48, percent: Int = 100) -> Reply {
+  admin().put("/groups/{name}", policy_with(rules, handover_hours, percent))
 }
 
 // Returns the members' ids, with spaces between them.

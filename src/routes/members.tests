@@ -36,7 +36,9 @@ test "an unknown group isn't shown as an empty one" {
 
 test "nothing is shown without a token" {
   with_server(() => {
-    for path in ["/groups", "/groups/g", "/groups/g/members", "/groups/g/members/p", "/people/p"] {
+    for path in [
+      "/groups", "/groups/g", "/groups/g/members", "/groups/g/members/p", "/people/p", "/holds",
+    ] {
       expect anonymous().get(path).status() == 401
     }
   })

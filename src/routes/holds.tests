@@ -1,0 +1,124 @@
+import server/scenarios { Reply, wait }
+import /src/scenes {
+  admin, members_of, nightly, put_group, reader, sales_rule, submit, support_of, with_server,
+}
+
+with scenarios
+
+const everyone = "ann:sales bo:sales cy:sales di:sales"
+
+// The group has four members, and may lose a quarter of them.
+fn with_group(scene: fn()) {
+  with_server(() => {
+    _ = put_group("crm", sales_rule, percent: 25)
+    _ = submit(everyone)
+    scene()
+  })
+}
+
+fn hold_by(people: Str) -> Text { submit(people).text_at("groups.0.hold") }
+fn confirm_path(hold: Str) -> Text { "/groups/crm/holds/{hold}/confirm" }
+fn confirm_as_admin(hold: Str) -> Reply { admin().post(confirm_path(hold), "") }
+
+test "a removal exactly at the threshold goes ahead" {
+  with_group(() => {
+    expect submit("ann:sales bo:sales cy:sales").json_at("groups.0.left") == `["di"]`
+  })
+}
+
+test "larger removals wait for an administrator, while joins go ahead" {
+  with_group(() => {
+    hold = hold_by("ann:sales bo:sales ed:sales")
+    expect support_of("crm", "cy") == `[{"kind":"rule","rules":["sales"],"hold":"` + hold + `"}]`
+    expect reader().get("/holds").json_at("holds.0.people") == `["cy","di"]`
+    expect nightly().post(confirm_path(hold), "").status() == 403
+    wait(1000h)
+    expect members_of("crm") == "ann bo cy di ed"
+    expect confirm_as_admin(hold).json_at("left") == `["cy","di"]`
+    expect members_of("crm") == "ann bo ed"
+    expect confirm_as_admin(hold).status() == 404
+  })
+}
+
+test "joiners don't dilute a removal, even when the roster is sent again" {
+  with_group(() => {
+    roster = "ann:sales bo:sales e:sales f:sales g:sales h:sales i:sales"
+    expect submit(roster).json_at("groups.0.held") == `["cy","di"]`
+    expect submit(roster).int_at("groups.size") == 0
+    expect reader().get("/holds").json_at("holds.0.people") == `["cy","di"]`
+  })
+}
+
+test "a corrected roster takes people out of a hold, and the rest still wait" {
+  with_group(() => {
+    hold = hold_by("")
+    report = submit("ann:sales bo:sales cy:sales")
+    expect report.json_at("groups.0.restored") == `["ann","bo","cy"]`
+    expect members_of("crm") == "ann bo cy di"
+    expect confirm_as_admin(hold).json_at("left") == `["di"]`
+  })
+}
+
+test "a later removal adds to those that wait, but isn't confirmed with them" {
+  with_group(() => {
+    first = hold_by("ann:sales bo:sales")
+    second = hold_by("ann:sales")
+    expect confirm_as_admin(first).json_at("left") == `["cy","di"]`
+    expect confirm_as_admin(second).json_at("left") == `["bo"]`
+  })
+}
+
+test "a hold that was undone can't confirm a later one" {
+  with_group(() => {
+    stale = hold_by("")
+    _ = submit(everyone)
+    _ = submit("")
+    expect confirm_as_admin(stale).status() == 404
+    expect members_of("crm") == "ann bo cy di"
+  })
+}
+
+test "a mass transfer doesn't empty the group when its handovers would have ended" {
+  with_group(() => {
+    hold = hold_by("ann:sails bo:sails cy:sails di:sails")
+    wait(49h)
+    expect members_of("crm") == "ann bo cy di"
+    expect confirm_as_admin(hold).int_at("left.size") == 4
+  })
+}
+
+test "a confirmed transfer gets the rest of its handover, even if a roster had missed them" {
+  with_group(() => {
+    hold = hold_by("ann:sales")
+    _ = submit("ann:sales bo:legal")
+    wait(24h)
+    changes = confirm_as_admin(hold)
+    expect changes.json_at("handed_over") == `["bo"]` and changes.json_at("left") == `["cy","di"]`
+    wait(23h)
+    expect members_of("crm") == "ann bo"
+    wait(1h)
+    expect members_of("crm") == "ann"
+  })
+}
+
+test "a hold neither shortens nor extends a handover that had begun" {
+  with_group(() => {
+    _ = submit("ann:legal bo:sales cy:sales di:sales")
+    support = support_of("crm", "ann")
+    expect submit("").int_at("groups.0.held.size") == 4
+    expect submit("ann:legal").json_at("groups.0.restored") == `["ann"]`
+    expect support_of("crm", "ann") == support
+    _ = submit("")
+    wait(48h)
+    expect members_of("crm") == "bo cy di"
+  })
+}
+
+test "a rule's edit is held too, even if it raises the threshold" {
+  with_group(() => {
+    hold = put_group("crm", "", percent: 100).text_at("hold")
+    _ = submit(everyone)
+    expect members_of("crm") == "ann bo cy di"
+    expect confirm_as_admin(hold).int_at("left.size") == 4
+  })
+}
