@@ -43,7 +43,7 @@ pub fn submit_roster(edit state: State, edit tx: Tx, roster: Roster) -> RosterRe
   var groups = List<Changes>()
   for name in state.groups.all().keys() {
     group = find_group(state, name, tx.now) else panic("a listed group is there")
-    changes = save(edit state, name, group, group.reviewed(group.policy, review))
+    changes = save(edit state, name, group, group.reviewed(group.policy, review), tx.now)
     if changes != (Changes { group: name }) { groups.push(changes) }
   }
 
@@ -61,20 +61,21 @@ pub fn define_group(edit state: State, edit tx: Tx, name: Str, policy: Policy) -
   roster = state.people.all().to_map()
   review = Review { previous: roster, roster, now: tx.now, hold: tx.new_id() }
   group = find_group(state, name, tx.now) else Group.new(policy)
-  save(edit state, name, group, group.reviewed(policy, review))
+  save(edit state, name, group, group.reviewed(policy, review), tx.now)
 }
 
 // Returns none unless the group has such a hold.
 pub fn confirm_hold(edit state: State, name: Str, hold: Str, now: Moment) -> Changes? {
   group = try find_group(state, name, now)
   if not group.standings.any((_, standing) => standing.hold() == hold) { return none }
-  save(edit state, name, group, group.confirmed(hold, state.people.all().to_map(), now))
+  save(edit state, name, group, group.confirmed(hold, state.people.all().to_map(), now), now)
 }
 
-fn save(edit state: State, name: Str, before: Group, take after: Group) -> Changes {
+fn save(edit state: State, name: Str, before: Group, take after: Group, now: Moment) -> Changes {
   var changes = Changes { group: name }
   for person in changed_people(before, after) {
     match (before.standings.get(person)?.status, after.standings.get(person)?.status) {
+      (none, _) | (_, none) if state.has_exception(name, person, now) => {}  // They're in anyway.
       (none, _) => changes.joined.push(person)
       (_, none) => changes.left.push(person)
       (some(:matched), some(:matched)) => {}  // Only their rules differ.

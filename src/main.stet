@@ -7,6 +7,7 @@ import server/config
 import server/http
 import server/saved_state
 import ./access
+import ./routes/exceptions
 import ./routes/groups
 import ./routes/handovers
 import ./routes/holds
@@ -20,6 +21,7 @@ fn add_routes(edit router: http.Router<Text>) {
   members.add_routes(edit router)
   handovers.add_routes(edit router)
   holds.add_routes(edit router)
+  exceptions.add_routes(edit router)
   router.health("/healthz", () => true)
 }
 

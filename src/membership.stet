@@ -3,7 +3,12 @@
 import json { Json }
 import ./group { Standing }
 
-pub type Support = rule(RuleSupport) | handover(HandoverSupport)
+pub type Reason = Text where not it.is_blank(), "can't be blank"
+pub data Exception is Json { reason: Reason, granted_by: Text, until: Moment }
+
+pub fn Exception.is_live(self, now: Moment) -> Bool { now < @until }
+
+pub type Support = rule(RuleSupport) | handover(HandoverSupport) | exception(Exception)
 
 // A support with a `hold` would have ended, but that waits for an administrator.
 pub data RuleSupport { rules: List<Text>, hold: Text? = none }
@@ -11,9 +16,10 @@ pub data HandoverSupport { rules: List<Text>, until: Moment, hold: Text? = none 
 pub Support is Json { tag = :member("kind") }
 
 // Someone is a member exactly if this isn't empty.
-pub fn supports(standing: Standing?, now: Moment) -> List<Support> {
+pub fn supports(standing: Standing?, exception: Exception?, now: Moment) -> List<Support> {
   var found = List<Support>()
   if standing is some(own) and own.is_live(now) { found.push(support_from(own)) }
+  if exception is some(granted) and granted.is_live(now) { found.push(:exception(granted)) }
   found
 }
 

@@ -59,3 +59,8 @@ pub fn members_of(group: Str) -> Text {
 pub fn support_of(group: Str, person: Str) -> Text {
   reader().get("/groups/{group}/members/{person}").json_at("supports")
 }
+
+pub fn grant_for(period: Duration, group: Str, person: Str) -> Reply {
+  body = json.object().put("reason", "audit").put("until", Clock.now() + period).finish()
+  admin().put("/groups/{group}/exceptions/{person}", body)
+}

@@ -51,7 +51,9 @@ fn define(by: Admin, request: Request, name: Name, policy: Policy) -> Response {
 fn delete(by: Admin, request: Request, name: Name) -> Response {
   database.write(request, by.caller, (state, tx) => {
     // Deleting a group with members would be a way around its threshold.
-    if not error.found(directory.find_group(state, name, tx.now)).standings.is_empty() {
+    group = error.found(directory.find_group(state, name, tx.now))
+    has_exceptions = state.exceptions.all().under(name).values().any(it => it.is_live(tx.now))
+    if has_exceptions or not group.standings.is_empty() {
       fail error.conflict("The group still has members.", code: "not_empty")
     }
 

@@ -16,15 +16,15 @@ pub fn add_routes(edit router: http.Router<Text>) {
 
 fn supports_of(state: State, name: Str, person: Str, now: Moment) -> List<Support> {
   standing = error.found(state.groups.read(name, group => copy group.standings.get(person)))
-  membership.supports(standing, now)
+  membership.supports(standing, state.exceptions.get((name, person)), now)
 }
 
-data Member is Json { person: Text, supports: List<Support> }
+data Member is Json { person: Text, on_roster: Bool, supports: List<Support> }
 
 fn find_member(state: State, name: Str, person: Str, now: Moment) -> Member? {
   supports = supports_of(state, name, person, now)
   if supports.is_empty() { return none }
-  Member { person, supports }
+  Member { person, on_roster: state.people.has(person), supports }
 }
 
 data Members is Json { members: List<Member> }
@@ -34,7 +34,9 @@ fn list(_: Reader, request: Request, name: Name) -> Members {
   now = Clock.now()
   database.read(request, state => {
     var people = error.found(state.groups.read(name, group => group.standings.keys()))
+    people += state.exceptions.all().under(name).map(row => row.key().1)
     people.sort()
+    people.dedup()
     Members { members: people.filter_map(person => find_member(state, name, person, now)) }
   })
 }

@@ -1,0 +1,50 @@
+// Manual exceptions, which put someone in a group until a set time, whatever the roster says.
+import error
+import json { Json }
+import server/http { Request, Response }
+import server/jobs
+import server/saved_state { Tx }
+import server/verbs { Verbs }
+import /src/access { Admin }
+import /src/membership { Exception, Reason }
+import /src/staff { Name }
+import /src/state { State, database }
+
+pub fn add_routes(edit router: http.Router<Text>) {
+  router.write("PUT /groups/:name/exceptions/:person", grant)
+  router.write("DELETE /groups/:name/exceptions/:person", revoke)
+  router.background(() => {
+    jobs.when_due(database, s => s.exceptions.times(it => it.expiry), clear_expired)
+  })
+}
+
+data Grant is Json { reason: Reason, until: Moment }
+
+fn grant(by: Admin, request: Request, name: Name, person: Name, wanted: Grant) -> Response {
+  database.write(request, by.caller, (state, tx) => {
+    if not state.groups.has(name) { fail error.not_found() }
+    if wanted.until <= tx.now {
+      fail error.with_field(
+        error.bad_request("That time has passed.", code: "in_the_past"),
+        "until",
+      )
+    }
+
+    status: u16 = if state.has_exception(name, person, tx.now) { 200 } else { 201 }
+    exception = Exception { reason: wanted.reason, granted_by: tx.user_id, until: wanted.until }
+    state.exceptions.put((name, person), exception)
+    http.json_of(status, exception)
+  })
+}
+
+fn revoke(by: Admin, request: Request, name: Name, person: Name) -> Response {
+  database.write(request, by.caller, (state, tx) => {
+    if not state.has_exception(name, person, tx.now) { fail error.not_found() }
+    state.exceptions.remove((name, person))
+    http.empty(204)
+  })
+}
+
+fn clear_expired(edit state: State, edit _tx: Tx, key: (Text, Text)) {
+  state.exceptions.remove(key)
+}

@@ -1,0 +1,78 @@
+import server/scenarios { move_clock, wait }
+import /src/scenes {
+  admin, grant_for, members_of, nightly, put_group, reader, sales_rule, submit, with_server,
+}
+
+with scenarios
+
+fn with_group(scene: fn()) {
+  with_server(() => {
+    _ = put_group("crm", sales_rule)
+    scene()
+  })
+}
+
+test "an exception outlasts every roster, and ends for good when it expires" {
+  with_group(() => {
+    expect grant_for(24h, "crm", "ann").status() == 201
+
+    // She was in already, so she doesn't join.
+    expect submit("ann:sales").int_at("groups.size") == 0
+    expect reader().get("/groups/crm/members").int_at("members.0.supports.size") == 2
+    expect members_of("crm") == "ann"
+    expect submit("").int_at("groups.size") == 0
+
+    wait(23h)
+    member = reader().get("/groups/crm/members/ann")
+    expect member.json_at("on_roster") == "false"
+    expect member.text_at("supports.0.kind") == "exception"
+    expect member.text_at("supports.0.granted_by") == "admin"
+    expect reader().get("/people/ann").text_at("memberships.0.supports.0.reason") == "audit"
+
+    wait(65m)
+    expect members_of("crm") == ""
+    move_clock(-12h)
+    expect members_of("crm") == ""
+  })
+}
+
+test "a membership lasts until the later of its exception and its handover" {
+  with_group(() => {
+    _ = submit("ann:sales bo:sales")
+    _ = grant_for(24h, "crm", "ann")
+    _ = grant_for(72h, "crm", "bo")
+    _ = submit("ann:legal bo:legal")
+    for members in ["ann bo", "bo", ""] {
+      wait(24h)
+      expect members_of("crm") == members
+    }
+  })
+}
+
+test "an exception is extended, and then revoked" {
+  with_group(() => {
+    _ = grant_for(1h, "crm", "ann")
+    expect grant_for(5h, "crm", "ann").status() == 200
+    wait(2h)
+    expect admin().delete("/groups/crm").status() == 409
+    expect nightly().delete("/groups/crm/exceptions/ann").status() == 403
+    expect admin().delete("/groups/crm/exceptions/ann").status() == 204
+    expect admin().delete("/groups/crm/exceptions/ann").status() == 404
+    expect members_of("crm") == ""
+  })
+}
+
+test "an exception needs an administrator, a group, a reason and a time to come" {
+  with_group(() => {
+    path = "/groups/crm/exceptions/o'neil@example.com"
+    distant = `{"reason":"audit","until":"9999-12-31T23:59:59Z"}`
+    expect nightly().put(path, distant).status() == 403
+    expect grant_for(1h, "other", "ann").status() == 404
+    expect grant_for(-1ms, "crm", "ann").text_at("error") == "in_the_past"
+    expect admin().put(path, `{"reason":"audit"}`).status() == 400
+    expect admin().put(path, distant.replace("audit", " ")).status() == 400
+    expect members_of("crm") == ""
+    expect admin().put(path, distant).status() == 201
+    expect members_of("crm") == "o'neil@example.com"
+  })
+}
