@@ -13,8 +13,10 @@ import ./limits
 pub fn add_routes(edit router: http.Router<Text>) {
   router.read("GET /groups", list)
   router.read("GET /groups/:name", show)
-  router.with(limits.bulk, bulk => bulk.write("PUT /groups/:name", define))
-  router.write("DELETE /groups/:name", delete)
+  router.with(limits.bulk, bulk => {
+    bulk.write("PUT /groups/:name", define)
+    bulk.write("DELETE /groups/:name", delete)
+  })
 }
 
 data GroupView is Json { group: Text, policy: Policy }
@@ -23,7 +25,7 @@ data Groups is Json { groups: List<GroupView> }
 fn list(_: Reader, request: Request) -> Groups {
   database.read(request, state => Groups {
     groups: state.groups.all()
-      .map(row => GroupView { group: row.key(), policy: row.value().policy }),
+      .map(row => GroupView { group: row.key(), policy: row.read(group => group.policy) }),
   })
 }
 

@@ -7,9 +7,10 @@ import /src/access { Reader }
 import /src/membership { Support }
 import /src/staff { Job, Name }
 import /src/state { State, database }
+import ./limits
 
 pub fn add_routes(edit router: http.Router<Text>) {
-  router.read("GET /groups/:name/members", list)
+  router.with(limits.bulk, bulk => bulk.read("GET /groups/:name/members", list))
   router.read("GET /groups/:name/members/:person", show)
   router.read("GET /people/:person", show_person)
 }

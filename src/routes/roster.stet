@@ -40,7 +40,7 @@ fn Submission.roster(self) -> Roster {
 }
 
 fn replace_roster(by: Submitter, request: Request, submission: Submission) -> Response {
-  roster = submission.roster()
+  roster = request.compute(() => submission.roster())
   database.write(request, by.caller, (state, tx) => {
     http.json_of(200, directory.submit_roster(edit state, edit tx, roster))
   })
