@@ -50,6 +50,61 @@ pub data Review { previous: read Roster, roster: read Roster, now: Moment, hold:
 
 // Returns the group as it is under `policy`, which may be a new one, and the review's roster.
 pub fn Group.reviewed(self, policy: Policy, review: Review) -> Group {
+  claim result.policy == policy
+
+  // Everyone whom a rule admits is in, under that rule's name.
+  claim every person, job in review.roster {
+    every rule in policy.rules {
+      if rule.admits(job) {
+        result.standings.get(person) is some(standing)
+          and standing.status is :matched
+          and standing.rules.has(rule.name)
+      }
+    }
+  }
+
+  // Nobody else joins, or is shown as meeting a rule.
+  claim every person, standing in result.standings {
+    if standing.status is :matched {
+      review.roster.get(person) is some(job) and standing.rules == policy.rules_admitting(job)
+    } else {
+      @standings.get(person) is some(was) and was.rules == standing.rules
+    }
+  }
+
+  // Those who are removed, or whose handover begins, are within the threshold that the group had.
+  claim @standings.count((person, was) => is_let_go(was, result.standings.get(person))) * 100
+    <= @policy.max_removal_percent * @standings.size
+
+  // No review carries out a held removal, or moves it to another hold.
+  claim every person, was in @standings {
+    if was.hold() is not none {
+      result.standings.get(person) is some(standing)
+        and (standing == was or is_reprieve(was, standing))
+    }
+  }
+
+  // A transfer keeps their access for the handover period.
+  spec handover_end = review.now + 1h * policy.handover_hours
+  claim every person, was in @standings {
+    if was.status is :matched
+        and review.now < handover_end
+        and review.roster.get(person) is some(job)
+        and review.previous.get(person) != job {
+      result.standings.get(person) is some(standing)
+        and (standing.ends_at() is none or standing.ends_at() == handover_end)
+    }
+  }
+
+  // Only a hold keeps someone who has left the company.
+  claim every person, standing in result.standings {
+    review.roster.has(person) or standing.hold() is not none
+  }
+
+  // A second review against the same roster changes nothing.
+  claim result.is_settled(review.roster)
+  claim if policy == @policy and @is_settled(review.roster) { result.standings == @standings }
+
   matches = policy.matches(review.roster)
   percent = min(@policy.max_removal_percent, policy.max_removal_percent)
   terms = Terms {
@@ -60,23 +115,97 @@ pub fn Group.reviewed(self, policy: Policy, review: Review) -> Group {
   var standings = Map<Text, Standing>()
   for person, rules in matches { standings[person] = Standing { rules, status: :matched } }
   for person, standing in @standings {
+    invariant every each, was in @standings {
+      if not matches.has(each) {
+        standings.get(each)?.status
+          == if _rest.has(each) { none } else { review.unmatched(each, was.status, terms) }
+      }
+    }
+
     if matches.has(person) { continue }
     if review.unmatched(person, standing.status, terms) is some(status) {
       standings[person] = Standing { rules: standing.rules, status }
     }
   }
 
+  prove every person, rules in matches {
+    standings.get(person) == (Standing { rules, status: :matched })
+  }
+
+  prove every person, _ in standings { matches.has(person) or @standings.has(person) }
+  prove every person, was in @standings {
+    matches.has(person)
+      or standings.get(person)?.status == review.unmatched(person, was.status, terms)
+  }
+
+  prove every person, was in @standings {
+    if not matches.has(person) and standings.get(person) is some(standing) {
+      standing.rules == was.rules
+    }
+  }
+
+  prove every person, was in @standings {
+    if is_let_go(was, standings.get(person)) {
+      not terms.must_wait and is_leaving(person, was, matches, review.roster)
+    }
+  }
+
+  spec let_go = @standings.count((person, was) => is_let_go(was, standings.get(person)))
+  spec leaving = @standings.count((person, was) => is_leaving(person, was, matches, review.roster))
+  prove if terms.must_wait { let_go == 0 } else { let_go <= leaving }
+  prove percent * @standings.size <= @policy.max_removal_percent * @standings.size
+  prove if policy == @policy and @is_settled(review.roster) {
+    every person, was in @standings { standings.get(person) == was }
+  }
+
+  prove if policy == @policy and @is_settled(review.roster) {
+    every person, _ in standings { @standings.has(person) }
+  }
+
   Group { policy, standings }
+}
+
+spec fn is_let_go(was: Standing, standing: Standing?) -> Bool {
+  kept = standing else return true
+  kept.ends_at() is not none and kept.ends_at() != was.ends_at()
+}
+
+// Whether a rule admits them again, or they're back in the handover that they had.
+spec fn is_reprieve(was: Standing, standing: Standing) -> Bool {
+  standing.status is :matched or (standing.status is :handover(until) and was.ends_at() == until)
+}
+
+// Whether the group already reflects this roster.
+spec fn Group.is_settled(self, roster: Roster) -> Bool {
+  (every person, job in roster {
+    @policy.rules_admitting(job).size == 0 or @standings.has(person)
+  }) and every person, standing in @standings { suits(standing, @policy, roster.get(person)) }
+}
+
+spec fn suits(standing: Standing, policy: Policy, current_job: Job?) -> Bool {
+  job = current_job else return standing.hold() is not none
+  rules = policy.rules_admitting(job)
+  if rules.size > 0 {
+    standing.status is :matched and standing.rules == rules
+  } else {
+    standing.status is :handover(_) | :held(_)
+  }
 }
 
 // Joiners and running handovers count on neither side, so they can't make a removal look small.
 fn Group.loses_over(self, percent: Percent, matches: Map<Text, RuleNames>, roster: Roster) -> Bool {
-  staying = @standings.count((person, _) => matches.has(person))
-  leaving = @standings.count((person, standing) => {
-    not matches.has(person) and (standing.ends_at() is none or not roster.has(person))
-  })
+  claim result
+    or @standings.count((person, was) => is_leaving(person, was, matches, roster)) * 100
+      <= percent * @standings.size
 
+  staying = @standings.count((person, _) => matches.has(person))
+  leaving = @standings.count((person, was) => is_leaving(person, was, matches, roster))
+  prove leaving + staying <= @standings.size
   leaving * 100 > percent * (leaving + staying)
+}
+
+fn is_leaving(person: Str, was: Standing, matches: Map<Text, RuleNames>, roster: Roster) -> Bool {
+  not matches.has(person) and (was.ends_at() is none or not roster.has(person))
 }
 
 // How one review treats the members whom no rule admits.
@@ -98,6 +227,17 @@ fn Review.unmatched(self, person: Str, status: Status, terms: Terms) -> Status? 
 
 // Returns the group once the removals in `hold` have taken effect.
 pub fn Group.confirmed(self, hold: Str, roster: Roster, now: Moment) -> Group {
+  // Confirming a hold affects nobody who isn't in it, and leaves nobody in it.
+  claim every person, was in @standings {
+    was.hold() == hold or result.standings.get(person) == was
+  }
+
+  claim every person, standing in result.standings {
+    @standings.has(person) and standing.hold() != hold
+  }
+
+  claim if @is_settled(roster) { result.is_settled(roster) }
+
   var standings = Map<Text, Standing>()
   for person, standing in @standings {
     if standing.hold() != hold {
@@ -119,6 +259,14 @@ fn handover_for(old_job: Job?, job: Job?, until: Moment, now: Moment) -> Status?
 
 // Returns the group without the handovers that have run out.
 pub fn Group.as_of(self, now: Moment) -> Group {
+  claim every person, was in @standings {
+    if was.ends_at() is some(end) and end <= now {
+      not result.standings.has(person)
+    } else {
+      result.standings.get(person) == was
+    }
+  }
+
   Group { policy: @policy, standings: @standings.filter((_, standing) => standing.is_live(now)) }
 }
 

@@ -17,6 +17,25 @@ pub Support is Json { tag = :member("kind") }
 
 // Someone is a member exactly if this isn't empty.
 pub fn supports(standing: Standing?, exception: Exception?, now: Moment) -> List<Support> {
+  claim result.is_empty()
+    == (match standing?.status {
+      none => true
+      some(:handover(until) | :held_handover(until, _)) => until <= now
+      some(:matched | :held(_)) => false
+    } and if exception is some(granted) { granted.until <= now })
+
+  // Each support names its source, and none has run out.
+  claim every support in result {
+    match support {
+      :rule(rule) => standing is some(own) and rule.rules == own.rules and own.ends_at() is none
+      :handover(handover) => standing is some(own)
+        and handover.rules == own.rules
+        and own.ends_at() == handover.until
+        and now < handover.until
+      :exception(granted) => exception == granted and now < granted.until
+    }
+  }
+
   var found = List<Support>()
   if standing is some(own) and own.is_live(now) { found.push(support_from(own)) }
   if exception is some(granted) and granted.is_live(now) { found.push(:exception(granted)) }

@@ -52,6 +52,11 @@ pub type RuleNames = List<Text> where it.size > 0
 
 // Returns everyone on the roster whom a rule admits, with the names of the rules that do.
 pub fn Policy.matches(self, roster: Roster) -> Map<Text, RuleNames> {
+  claim every person, job in roster { result.has(person) == (@rules_admitting(job).size > 0) }
+  claim every person, names in result {
+    roster.get(person) is some(job) and names == @rules_admitting(job)
+  }
+
   var matches = Map<Text, RuleNames>()
   for person, job in roster {
     names = @rules_admitting(job)
@@ -62,6 +67,14 @@ pub fn Policy.matches(self, roster: Roster) -> Map<Text, RuleNames> {
 }
 
 pub fn Policy.rules_admitting(self, job: Job) -> List<Text> {
+  claim every rule in @rules {
+    if rule.admits(job) { result.has(rule.name) }
+  }
+
+  claim every name in result {
+    any rule in @rules { rule.name == name and rule.admits(job) }
+  }
+
   var names = List<Text>()
   for rule in @rules {
     if rule.admits(job) { names.push(rule.name) }
