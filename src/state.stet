@@ -52,6 +52,13 @@ pub State is saved_state.Stored {
       tx.role >= access.admin or same_policies,
     )
 
+    tx.guard_rule(
+      "only an administrator lets a removal past a hold or a threshold",
+      tx.role >= access.admin or groups.all_changes(before.groups, (_, was, group) => {
+        needs_no_confirmation(was else return true, group else return false, tx.now)
+      }),
+    )
+
     only_expired = exceptions.all_changes(before.exceptions, (_, was, exception) => {
       was == exception or (was is some(ended) and ended.until <= tx.now and exception is none)
     })
@@ -61,4 +68,16 @@ pub State is saved_state.Stored {
       tx.role >= access.admin or only_expired,
     )
   }
+}
+
+// This judges a change by its outcome alone, so it also covers routes that are added later.
+fn needs_no_confirmation(before: Group, after: Group, now: Moment) -> Bool {
+  var removed = 0
+  for person, was in before.standings {
+    if after.standings.has(person) or not was.is_live(now) { continue }
+    if was.hold() is not none { return false }
+    removed += 1
+  }
+
+  removed * 100 <= before.policy.max_removal_percent * before.standings.size
 }
