@@ -1,0 +1,73 @@
+// The whole server under races, faults and generated requests.
+import tasks
+import server/access_test { Customer }
+import server/request_search
+import server/scenarios
+import ./scenes {
+  admin, grant_for, members_of, nightly, put_group, reader, sales_rule, submit, with_server,
+}
+
+with scenarios
+
+const everyone = "ann:sales bo:sales cy:sales di:sales"
+
+fn set_up(group: Str) {
+  _ = put_group(group, sales_rule, percent: 25)
+  _ = submit(everyone)
+}
+
+test "the same roster sent twice at once is applied once" {
+  with_server(() => {
+    set_up("crm")
+    changed =
+      simulate(only: [], () => tasks.map_index(2, _ => submit("ann:sales").int_at("groups.size")))
+    expect changed.sorted() == [0, 1]
+    expect reader().get("/holds").int_at("holds.size") == 1
+  })
+}
+
+test "confirmations that race a roster remove only people who were shown and are still gone" {
+  with_server(() => {
+    set_up("crm")
+    hold = submit("ann:sales bo:sales").text_at("groups.0.hold")
+    statuses = simulate(only: [], () => tasks.map_index(3, i => {
+      if i == 0 { return submit("cy:sales").status() }
+      admin().post("/groups/crm/holds/{hold}/confirm", "").status()
+    }))
+
+    expect statuses.sorted() == [200, 200, 404]
+    expect members_of("crm") == "ann bo cy"
+    expect reader().get("/holds").json_at("holds.0.people") == `["ann","bo"]`
+  })
+}
+
+test "whatever fails, a roster reaches every group or none, and can be sent again" {
+  with_server(() => {
+    set_up("crm")
+    set_up("wiki")
+    tonight = "ann:sales bo:sales cy:sales ed:sales"
+    reply = simulate(() => submit(tonight))
+
+    is_saved = reader().get("/people/ed").status() == 200
+    if reply.end is :status(200) { expect is_saved }
+    for group in ["crm", "wiki"] {
+      expect members_of(group) == if is_saved { "ann bo cy ed" } else { "ann bo cy di" }
+    }
+
+    expect submit(tonight).int_at("groups.size") == if is_saved { 0 } else { 2 }
+  })
+}
+
+fn set_up_company(name: Str) -> Customer {
+  set_up(name)
+  _ = grant_for(24h, name, "ed")
+  hold = submit("ann:legal bo:legal cy:sales di:sales").text_at("groups.0.hold")
+  _ = admin().post("/groups/{name}/holds/{hold}/confirm", "")
+  _ = admin().delete("/groups/{name}/handovers/bo")
+  _ = submit("ann:legal")
+  Customer { people: [admin(), nightly(), reader()] }
+}
+
+test "no sequence of requests breaks a rule or panics" (seed: request_search.Seed) {
+  request_search.run(with_server, seed, set_up_company)
+}
