@@ -96,6 +96,13 @@ pub fn Group.reviewed(self, policy: Policy, review: Review) -> Group {
     }
   }
 
+  // No review moves the end of a handover.
+  claim every person, standing in result.standings {
+    if @standings.get(person) is some(was) and was.ends_at() is some(end) {
+      standing.status is :matched or standing.ends_at() == end
+    }
+  }
+
   // Only a hold keeps someone who has left the company.
   claim every person, standing in result.standings {
     review.roster.has(person) or standing.hold() is not none
@@ -128,6 +135,7 @@ pub fn Group.reviewed(self, policy: Policy, review: Review) -> Group {
     }
   }
 
+  // The rest is proof. First, what became of each person.
   prove every person, rules in matches {
     standings.get(person) == (Standing { rules, status: :matched })
   }
@@ -144,6 +152,7 @@ pub fn Group.reviewed(self, policy: Policy, review: Review) -> Group {
     }
   }
 
+  // Those who are let go are among those whom `loses_over` counted.
   prove every person, was in @standings {
     if is_let_go(was, standings.get(person)) {
       not terms.must_wait and is_leaving(person, was, matches, review.roster)
@@ -154,6 +163,8 @@ pub fn Group.reviewed(self, policy: Policy, review: Review) -> Group {
   spec leaving = @standings.count((person, was) => is_leaving(person, was, matches, review.roster))
   prove if terms.must_wait { let_go == 0 } else { let_go <= leaving }
   prove percent * @standings.size <= @policy.max_removal_percent * @standings.size
+
+  // A settled group keeps each standing, and gains none.
   prove if policy == @policy and @is_settled(review.roster) {
     every person, was in @standings { standings.get(person) == was }
   }
@@ -265,6 +276,10 @@ pub fn Group.as_of(self, now: Moment) -> Group {
     } else {
       result.standings.get(person) == was
     }
+  }
+
+  claim every roster: Roster {
+    if @is_settled(roster) { result.is_settled(roster) }
   }
 
   Group { policy: @policy, standings: @standings.filter((_, standing) => standing.is_live(now)) }
