@@ -15,3 +15,16 @@
 5. Someone who changes jobs keeps their old access for the handover period, and someone who leaves doesn't.
 6. No roster ends an exception, and no exception outlasts its expiry.
 7. Only an administrator changes a group's rules or its exceptions.
+
+## Other rules
+- A roster lists everyone, so whoever it omits has left the company. The last one to arrive wins. One bad or repeated entry refuses all of it.
+- The ids of people, groups and rules are compared exactly. Each is 1 to 100 ASCII letters, digits or `._-@+'`, and doesn't begin with a dot.
+- Departments and locations have up to 200 characters, ignore case and surrounding spaces, and are shown in lower case.
+- A condition that's null, an empty list or misspelled is refused, and so are levels in the wrong order.
+- Any change of department, location or level is a change of job. Losing a rule because it was edited earns no handover.
+- A handover lasts up to a year. A second transfer, or an edit of the period, doesn't move its end. Leaving the company ends it, subject to the threshold.
+- A handover is counted from the roster that took the rule away, even if that removal was held. Confirming gives only what's left of it.
+- A hold never expires, and stays even if a later roster brings it under the threshold. A handover that had already begun still ends on time.
+- Nobody is added to an existing hold. Later removals get a new id, and an id with nobody left in it gets 404.
+- An edit that changes both the rules and the threshold is judged by the lower threshold.
+- Someone who has an exception isn't reported as joining or leaving, since they're a member either way.
