@@ -23,15 +23,16 @@ pub fn admin() -> TestClient { client("admin") }
 pub fn nightly() -> TestClient { client("nightly") }
 pub fn reader() -> TestClient { client("reader") }
 
-// Submits a roster of ids and departments, such as "ann:sales bo:legal".
+// Submits a roster such as "ann:sales bo:legal:lima:2". A job is in Oslo and at level 1, unless it
+// says otherwise.
 pub fn submit(people: Str) -> Reply {
   entries = people.words().map(word => {
-    (id, department) = word.cut(':')
+    parts = word.split(':').list()
     json.object()
-      .put("id", id)
-      .put("department", department else panic("no department"))
-      .put("location", "Oslo")
-      .put("level", 1)
+      .put("id", parts[0])
+      .put("department", parts[1])
+      .put("location", parts.get(2) else "Oslo")
+      .put("level", (parts.get(3) else "1").to_int() else panic("a level is a number"))
       .finish()
   })
 

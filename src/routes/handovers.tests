@@ -28,6 +28,26 @@ test "a transfer keeps access for the handover period, which later rosters don't
   })
 }
 
+const narrow_rule = `{"name":"narrow","departments":["Sales"],"locations":["Oslo"],"max_level":1}`
+
+test "any change of job earns a handover, whether or not it has to be confirmed" {
+  job = each("legal:oslo:1", "sales:lima:1", "sales:oslo:2")
+  percent = each(0, 100)
+  with_server(() => {
+    _ = put_group("crm", narrow_rule, percent: percent)
+    _ = submit("ann:sales:oslo:1")
+    report = submit("ann:{job}")
+    if percent == 0 {
+      _ = admin().post("/groups/crm/holds/{report.text_at("groups.0.hold")}/confirm", "")
+    }
+
+    wait(47h)
+    expect support_of("crm", "ann").starts_with(`[{"kind":"handover","rules":["narrow"]`)
+    wait(1h)
+    expect members_of("crm") == ""
+  })
+}
+
 test "a handover ends while the server is down, and setting the clock back doesn't revive it" {
   with_server(() => {
     transfer_ann()

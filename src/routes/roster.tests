@@ -1,5 +1,5 @@
 import server/scenarios { anonymous, power_loss, start }
-import /src/scenes { admin, client, nightly, reader, submit, with_server }
+import /src/scenes { admin, client, nightly, put_group, reader, submit, with_server }
 
 with scenarios
 
@@ -11,6 +11,23 @@ test "a roster is compared with the last one, even after a power loss" {
     report = submit("ann:sales bo:legal di:legal ed:legal")
     expect report.int_at("people") == 4 and report.int_at("hired") == 2
     expect report.int_at("transferred") == 1 and report.int_at("departed") == 1
+  })
+}
+
+test "each part of a new job is saved, and a later group is worked out from it" {
+  (job, condition) = each(
+    ("legal:oslo:1", `"departments":["legal"]`),
+    ("sales:lima:1", `"locations":["lima"]`),
+    ("sales:oslo:2", `"min_level":2`),
+  )
+
+  with_server(() => {
+    _ = submit("ann:sales:oslo:1 bo:sales:oslo:1")
+    for transferred in [1, 0] {
+      expect submit("ann:{job} bo:sales:oslo:1").int_at("transferred") == transferred
+    }
+
+    expect put_group("crm", `{"name":"moved",` + condition + "}").json_at("joined") == `["ann"]`
   })
 }
 
