@@ -21,7 +21,7 @@
 - The ids of people, groups and rules are compared exactly. Each is 1 to 100 ASCII letters, digits or `._-@+'`, and doesn't begin with a dot.
 - Departments and locations have up to 200 characters, ignore case and surrounding spaces, and are shown in lower case.
 - A condition that's null, an empty list or misspelled is refused, and so are levels in the wrong order.
-- Any change of department, location or level is a change of job. Losing a rule because it was edited earns no handover.
+- Any change of department, location or level is a change of job. Losing a rule because it was edited earns no handover, even if the person changes jobs while that removal is held.
 - A handover lasts up to a year. A second transfer, or an edit of the period, doesn't move its end. Leaving the company ends it, subject to the threshold.
 - A handover is counted from the roster that took the rule away, even if that removal was held. Confirming gives only what's left of it.
 - A hold never expires, and stays even if a later roster brings it under the threshold. A handover that had already begun still ends on time.

@@ -24,7 +24,7 @@ data Employee {
   desk: Desk = :sales,
   has_rule: Bool = true,
   admitted_at: Desk = :sales,
-  lost_rule_on: Int = 0,
+  owed_until: Int = 0,
   is_held: Bool = false,
   hold: Text = "",
   handover_end: Int = 0,
@@ -40,7 +40,7 @@ data Model {
 
 fn Employee.let_go(edit self) {
   is_transfer = @has_rule and @desk != :gone and @desk != @admitted_at
-  @handover_end = if is_transfer { @lost_rule_on + 2 } else { 0 }
+  @handover_end = if is_transfer { @owed_until } else { 0 }
   @has_rule = false
   @is_held = false
 }
@@ -67,7 +67,7 @@ fn Model.review(edit self, threshold: Int, reply: Reply, hold_path: Str) {
   for who in leaving {
     edit person = @staff[who]
     if person.is_held { continue }
-    person.lost_rule_on = @today
+    person.owed_until = if person.desk == person.admitted_at { 0 } else { @today + 2 }
     if leaving.size > (staying + leaving.size) * threshold / 4 {
       person.is_held = true
       person.hold = reply.text_at(hold_path)

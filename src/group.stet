@@ -227,6 +227,9 @@ fn Review.unmatched(self, person: Str, status: Status, terms: Terms) -> Status? 
   Terms { must_wait, handover_until } = terms
   (old_job, job) = (@previous.get(person), @roster.get(person))
   match status {
+    // The rule changed and their job didn't, so a later move mustn't earn them a handover.
+    :matched if must_wait and job == old_job =>
+      :held(Held { hold: @hold, old_job, handover_until: @now })
     :matched if must_wait => :held(Held { hold: @hold, old_job, handover_until })
     :matched => handover_for(old_job, job, handover_until, @now)
     :handover(until) | :held_handover(until, _) if job is not none => :handover(until)

@@ -122,3 +122,11 @@ test "a rule's edit is held too, even if it raises the threshold" {
     expect confirm_as_admin(hold).int_at("left.size") == 4
   })
 }
+
+test "a rule's edit earns no handover, even for someone who changes jobs while it's held" {
+  with_group(() => {
+    hold = put_group("crm", "", percent: 25).text_at("hold")
+    _ = submit("ann:sales:oslo:2 bo:legal cy:sales di:sales")
+    expect confirm_as_admin(hold).json_at("left") == `["ann","bo","cy","di"]`
+  })
+}
