@@ -1,29 +1,62 @@
-// Runs generated histories on the server and on a plain model of one group, and compares them. The
-// model shares no code with the server.
+// Runs generated histories on the server and on a plain model of two groups, and compares every
+// report and every read. The model shares no code with the server.
+import json { Json }
 import server/scenarios { Reply, kill, start, wait }
 import ./scenes { admin, grant_for, put_group, reader, submit, with_server }
 
-type Desk = sales | legal | support | gone
+type Department = sales | legal
+type Location = oslo | lima
+type Level = Int where 1 <= it <= 2
+data Desk is Json { department: Department = :sales, location: Location = :oslo, level: Level = 1 }
+
+table Condition | json: Str {
+  sales         | `"departments":["sales"]`
+  oslo          | `"locations":["oslo"]`
+  junior        | `"max_level":1`
+  narrow        | `"departments":["sales"],"locations":["oslo"],"max_level":1`
+  senior        | `"min_level":2`
+}
+
+fn Desk.meets(self, condition: Condition) -> Bool {
+  match condition {
+    :sales => @department == :sales
+    :oslo => @location == :oslo
+    :junior => @level == 1
+    :narrow => self == Desk {}
+    :senior => @level == 2
+  }
+}
+
 type Who = Int where 0 <= it <= 3
+type Which = crm | wiki
+type Days = Int where 0 <= it <= 3
 type Quarters = Int where 0 <= it <= 4
+data Settings { rule: Condition, second_rule: Condition?, handover: Days, threshold: Quarters }
+
+type Move = stay | change_department | change_location | change_level | leave_or_return
 
 type Action =
-  | send_roster([Desk; 4])
-  | move_one(Who, Desk)
-  | edit_policy(admits_legal: Bool, threshold: Quarters)
-  | confirm_hold_of(Who)
-  | grant(Who)
-  | end_handover(Who)
+  | send_roster([Move; 4])
+  | move_one(Who, Move)
+  | edit_policy(Which, Settings)
+  | confirm_hold_of(Which, Who)
+  | confirm_all
+  | grant(Which, Who)
+  | revoke(Which, Who)
+  | end_handover(Which, Who)
   | next_day
   | crash
 
-type Actions = List<Action> where 8 <= it.size <= 16
+type Actions = List<Action> where 12 <= it.size <= 20
 
-// Times are in days, and a support lasts while today is before its end.
-data Employee {
-  desk: Desk = :sales,
-  has_rule: Bool = true,
-  admitted_at: Desk = :sales,
+data Employee { desk: Desk = Desk {}, has_left: Bool = false }
+
+// One person's place in one group. Times are in days, and a support lasts while today is before its
+// end.
+data Seat {
+  has_rule: Bool = false,
+  rules: List<Text> = [],
+  admitted_at: Desk = Desk {},
   owed_until: Int = 0,
   is_held: Bool = false,
   hold: Text = "",
@@ -31,107 +64,188 @@ data Employee {
   exception_end: Int = 0,
 }
 
-data Model {
-  staff: List<Employee> = List.filled(4, Employee {}),
-  admits_legal: Bool = false,
-  threshold: Int,
-  today: Int = 0,
+data Team { name: Text, settings: Settings, seats: List<Seat> = List.filled(4, Seat {}) }
+data Model { began: Moment, staff: List<Employee>, teams: List<Team>, today: Int = 0 }
+
+fn Employee.make(edit self, move: Move) {
+  match move {
+    :stay => {}
+    :change_department => @desk.department = if @desk.department == :sales {
+      :legal
+    } else {
+      :sales
+    }
+    :change_location => @desk.location = if @desk.location == :oslo { :lima } else { :oslo }
+    :change_level => @desk.level = 3 - @desk.level
+    :leave_or_return => @has_left = not @has_left
+  }
 }
 
-fn Employee.let_go(edit self) {
-  is_transfer = @has_rule and @desk != :gone and @desk != @admitted_at
-  @handover_end = if is_transfer { @owed_until } else { 0 }
+fn Settings.rules(self) -> List<Condition> {
+  Condition.all.filter(rule => rule == @rule or rule == @second_rule)
+}
+
+fn Seat.let_go(edit self, person: Employee, today: Int) {
+  is_transfer = @has_rule and not person.has_left and person.desk != @admitted_at
+  @handover_end = if is_transfer and today < @owed_until { @owed_until } else { 0 }
   @has_rule = false
   @is_held = false
 }
 
-// The reply is read only for the id that the server gave a new hold.
-fn Model.review(edit self, threshold: Int, reply: Reply, hold_path: Str) {
-  var staying = 0, leaving = List<Int>()
-  for who in 0..4 {
-    edit person = @staff[who]
-    in_handover = @today < person.handover_end
-    if person.desk == :sales or (person.desk == :legal and @admits_legal) {
-      if person.has_rule or in_handover { staying += 1 }
-      person.has_rule = true
-      person.admitted_at = person.desk
-      person.handover_end = 0
-      person.is_held = false
-    } else if person.has_rule or (in_handover and person.desk == :gone) {
+data Report is Json {
+  group: Text,
+  joined: List<Text> = [],
+  left: List<Text> = [],
+  handed_over: List<Text> = [],
+  restored: List<Text> = [],
+  held: List<Text> = [],
+  hold: Text? = none,
+}
+
+fn Report.add_let_go(edit self, who: Int, seat: Seat, today: Int) {
+  if today < seat.handover_end {
+    @handed_over.push("p{who}")
+  } else if seat.exception_end <= today {
+    @left.push("p{who}")
+  }
+}
+
+// `new_hold` is the id that the server gave, which is all that the model takes from it.
+fn Team.review(
+  edit self,
+  staff: [Employee],
+  today: Int,
+  threshold: Int,
+  new_hold: Text?,
+) -> Report {
+  var report = Report { group: @name }, staying = 0, leaving = List<Int>()
+  for who, person in staff {
+    rules = @settings.rules().filter(rule => not person.has_left and person.desk.meets(rule))
+    edit seat = @seats[who]
+    in_handover = today < seat.handover_end
+    if not rules.is_empty() {
+      if seat.is_held or in_handover { report.restored.push("p{who}") }
+      if seat.has_rule or in_handover {
+        staying += 1
+      } else if seat.exception_end <= today {
+        report.joined.push("p{who}")
+      }
+
+      seat.has_rule = true
+      seat.rules = rules.map(rule => copy rule.name)
+      seat.admitted_at = person.desk
+      seat.handover_end = 0
+      seat.is_held = false
+    } else if seat.has_rule or (in_handover and person.has_left) {
       leaving.push(who)
-    } else {
-      person.is_held = false
+    } else if seat.is_held {
+      seat.is_held = false
+      report.restored.push("p{who}")
     }
   }
 
   for who in leaving {
-    edit person = @staff[who]
-    if person.is_held { continue }
-    person.owed_until = if person.desk == person.admitted_at { 0 } else { @today + 2 }
+    edit seat = @seats[who]
+    if seat.is_held { continue }
+    is_by_edit = not staff[who].has_left and staff[who].desk == seat.admitted_at
+    seat.owed_until = if is_by_edit { 0 } else { today + @settings.handover }
     if leaving.size > (staying + leaving.size) * threshold / 4 {
-      person.is_held = true
-      person.hold = reply.text_at(hold_path)
+      seat.is_held = true
+      seat.hold = new_hold else "a new id"
+      report.held.push("p{who}")
+      report.hold = seat.hold
     } else {
-      person.let_go()
+      seat.let_go(staff[who], today)
+      report.add_let_go(who, seat, today)
     }
   }
+
+  report
 }
 
-fn Model.send_roster(edit self) {
+fn Model.send_roster(edit self, moves: [Move]) {
   var entries = List<Text>()
-  for who, person in @staff {
-    if person.desk != :gone { entries.push("p{who}:{person.desk.name}") }
+  for who, move in moves {
+    @staff[who].make(move)
+    Employee { desk, has_left } = @staff[who]
+    if not has_left {
+      entries.push("p{who}:{desk.department.name}:{desk.location.name}:{desk.level}")
+    }
   }
 
-  @review(@threshold, submit(entries.join(" ")), "groups.0.hold")
+  reports = json.decode<List<Report>>(submit(entries.join(" ")).json_at("groups"))
+  for edit team in @teams {
+    report = copy reports.first_where(it => it.group == team.name) else Report { group: team.name }
+    expect report == team.review(@staff, @today, team.settings.threshold, report.hold)
+  }
 
   // Every roster is sent twice.
-  before = reader().get("/groups/crm/members").body
+  before = member_lists()
   expect submit(entries.reversed().join(" ")).int_at("groups.size") == 0
-  expect reader().get("/groups/crm/members").body == before
+  expect member_lists() == before
 }
 
-fn put_policy(admits_legal: Bool, threshold: Int) -> Reply {
-  legal_rule = if admits_legal { `,{"name":"legal","departments":["legal"]}` } else { "" }
-  put_group("crm", "{scenes.sales_rule}{legal_rule}", percent: 25 * threshold)
+fn member_lists() -> List<Text> {
+  Which.all.map(which => copy reader().get("/groups/{which.name}/members").body)
+}
+
+fn put_policy(name: Str, settings: Settings) -> Reply {
+  rules = settings.rules().map(rule => "\{\"name\":\"{rule.name}\",{rule.json}}")
+  put_group(name, rules.join(","), 24 * settings.handover, 25 * settings.threshold)
+}
+
+// The hold may be out of date.
+fn Team.confirm_hold_of(edit self, one: Int, staff: [Employee], today: Int) {
+  hold = copy @seats[one].hold
+  if hold == "" { return }
+  var report = Report { group: @name }, status = 404
+  for who, person in staff {
+    edit seat = @seats[who]
+    if seat.is_held and seat.hold == hold {
+      seat.let_go(person, today)
+      report.add_let_go(who, seat, today)
+      status = 200
+    }
+  }
+
+  reply = admin().post("/groups/{@name}/holds/{hold}/confirm", "")
+  expect reply.status() == status
+  if status == 200 { expect json.decode<Report>(reply.body) == report }
 }
 
 fn Model.act(edit self, action: Action) {
   match action {
-    :send_roster(desks) => {
-      for who, desk in desks { @staff[who].desk = desk }
-      @send_roster()
+    :send_roster(moves) => @send_roster(moves)
+    :move_one(who, move) =>
+      @send_roster(List.filled_by(4, i => if i == who { move } else { :stay }))
+    :edit_policy(which, settings) => {
+      edit team = @teams[Int(which)]
+      threshold = min(team.settings.threshold, settings.threshold)
+      team.settings = settings
+      report = json.decode<Report>(put_policy(team.name, settings).body)
+      expect report == team.review(@staff, @today, threshold, report.hold)
     }
-    :move_one(who, desk) => {
-      @staff[who].desk = desk
-      @send_roster()
-    }
-    :edit_policy(admits_legal, threshold) => {
-      @admits_legal = admits_legal
-      @review(min(@threshold, threshold), put_policy(admits_legal, threshold), "hold")
-      @threshold = threshold
-    }
-    :confirm_hold_of(who) => {
-      hold = copy @staff[who].hold  // It may be out of date.
-      if hold == "" { return }
-      var status = 404
-      for edit person in @staff {
-        if person.is_held and person.hold == hold {
-          person.let_go()
-          status = 200
-        }
+    :confirm_hold_of(which, who) => @teams[Int(which)].confirm_hold_of(who, @staff, @today)
+    :confirm_all => for edit team in @teams {
+      for who in 0..4 {
+        if team.seats[who].is_held { team.confirm_hold_of(who, @staff, @today) }
       }
-
-      expect admin().post("/groups/crm/holds/{hold}/confirm", "").status() == status
     }
-    :grant(who) => {
-      _ = grant_for(24h, "crm", "p{who}")
-      @staff[who].exception_end = @today + 1
+    :grant(which, who) => {
+      _ = grant_for(24h, which.name, "p{who}")
+      @teams[Int(which)].seats[who].exception_end = @today + 1
     }
-    :end_handover(who) => {
-      status = if @today < @staff[who].handover_end { 204 } else { 404 }
-      expect admin().delete("/groups/crm/handovers/p{who}").status() == status
-      @staff[who].handover_end = 0
+    :revoke(which, who) => {
+      edit seat = @teams[Int(which)].seats[who]
+      status = if @today < seat.exception_end { 204 } else { 404 }
+      expect admin().delete("/groups/{which.name}/exceptions/p{who}").status() == status
+      seat.exception_end = 0
+    }
+    :end_handover(which, who) => {
+      edit seat = @teams[Int(which)].seats[who]
+      status = if @today < seat.handover_end { 204 } else { 404 }
+      expect admin().delete("/groups/{which.name}/handovers/p{who}").status() == status
+      seat.handover_end = 0
     }
     :next_day => {
       wait(24h)
@@ -143,38 +257,105 @@ fn Model.act(edit self, action: Action) {
     }
   }
 
-  for edit person in @staff {
-    if not person.has_rule and person.handover_end <= @today { person.is_held = false }
+  for edit team in @teams {
+    for edit seat in team.seats {
+      if not seat.has_rule and seat.handover_end <= @today { seat.is_held = false }
+    }
   }
+}
+
+// A support as it's shown, but with its end as a day.
+data Reason { kind: Text, rules: List<Text> = [], end: Int? = none, hold: Text? = none }
+data ShownSupport is Json { kind: Text, rules: List<Text> = [], until: Moment?, hold: Text? }
+
+fn Seat.reasons(self, today: Int) -> List<Reason> {
+  hold: Text? = if @is_held { @hold } else { none }
+  var found = List<Reason>()
+  if @has_rule { found.push(Reason { kind: "rule", rules: @rules, hold }) }
+  found.push(Reason { kind: "handover", rules: @rules, end: @handover_end, hold })
+  found.push(Reason { kind: "exception", end: @exception_end })
+  found.filter(reason => today < (reason.end else today + 1))
+}
+
+// Reads a list of members or of memberships, each of which is named by its field `name`.
+fn Model.reasons_in(self, reply: Reply, list: Str, name: Str) -> List<(Text, List<Reason>)> {
+  List.filled_by(reply.int_at("{list}.size"), i => {
+    supports = json.decode<List<ShownSupport>>(reply.json_at("{list}.{i}.supports"))
+    reasons = supports.map(it => {
+      end = it.until.map(until => (until - @began).seconds() / 24h.seconds())
+      Reason { kind: it.kind, rules: it.rules, end, hold: it.hold }
+    })
+
+    (reply.text_at("{list}.{i}.{name}"), reasons)
+  })
 }
 
 fn Model.expect_same_members(self) {
-  for who, person in @staff {
-    kinds = [
-      ("rule", person.has_rule),
-      ("handover", @today < person.handover_end),
-      ("exception", @today < person.exception_end),
-    ]
+  for team in @teams {
+    members = List.filled_by(4, who => ("p{who}", team.seats[who].reasons(@today)))
+    listed = reader().get("/groups/{team.name}/members")
+    expect @reasons_in(listed, "members", "person") == members.filter(it => not it.1.is_empty())
 
-    reply = reader().get("/groups/crm/members/p{who}")
-    expect reply.status() == if kinds.any(kind => kind.1) { 200 } else { 404 }
-    for (kind, is_there) in kinds {
-      expect reply.body.contains("\"kind\":\"{kind}\"") == is_there
+    for who, (person, reasons) in members {
+      reply = reader().get("/groups/{team.name}/members/{person}")
+      expect reply.status() == if reasons.is_empty() { 404 } else { 200 }
+      if reasons.is_empty() { continue }
+      expect reply.json_at("on_roster") == "{not @staff[who].has_left}"
+      expect listed.body.contains(reply.body.trim())
     }
-
-    expect reply.body.contains(`"hold":`) == person.is_held
   }
 }
 
-test "the server agrees with a plain model" (threshold: Quarters, actions: Actions) with scenarios {
+fn Model.expect_same_people(self) {
+  for who, person in @staff {
+    memberships = @teams
+      .map(team => (copy team.name, team.seats[who].reasons(@today)))
+      .filter(it => not it.1.is_empty())
+
+    reply = reader().get("/people/p{who}")
+    if person.has_left and memberships.is_empty() {
+      expect reply.status() == 404
+    } else {
+      expect @reasons_in(reply, "memberships", "group") == memberships
+      expect reply.json_at("job") == if person.has_left { "null" } else { json.encode(person.desk) }
+    }
+  }
+}
+
+data ShownHold is Json { group: Text, hold: Text, people: List<Text> }
+
+fn Model.expect_same_holds(self) {
+  var holds = Map<(Text, Text), List<Text>>()
+  for team in @teams {
+    for who, seat in team.seats {
+      if seat.is_held {
+        holds.get_or_insert((team.name, seat.hold), []).push("p{who}")
+      }
+    }
+  }
+
+  shown = json.decode<List<ShownHold>>(reader().get("/holds").json_at("holds"))
+  expect shown.size == holds.size
+  for it in shown { expect holds.get((it.group, it.hold)) == it.people }
+}
+
+test "the server agrees with a plain model" (crm: Settings, wiki: Settings, actions: Actions)
+    with scenarios {
   set_time_limit(120s)
   with_server(() => {
-    var model = Model { threshold }
-    _ = put_policy(false, threshold)
-    model.send_roster()
+    var model = Model {
+      began: Clock.now(),
+      staff: List.filled(4, Employee {}),
+      teams: [Team { name: "crm", settings: crm }, Team { name: "wiki", settings: wiki }],
+    }
+
+    for team in model.teams { _ = put_policy(team.name, team.settings) }
+    model.act(:move_one(0, :stay))
     for action in actions {
       model.act(action)
       model.expect_same_members()
+      model.expect_same_people()
+      model.expect_same_holds()
     }
   })
 }
