@@ -40,10 +40,16 @@ pub fn submit_roster(edit state: State, edit tx: Tx, roster: Roster) -> RosterRe
   }
 
   review = Review { previous, roster, now: tx.now, hold: tx.new_id() }
+  is_repeat = roster == previous
   var groups = List<Changes>()
   for name in state.groups.all().keys() {
     group = find_group(state, name, tx.now) else panic("a listed group is there")
-    changes = save(edit state, name, group, group.reviewed(group.policy, review), tx.now)
+    reviewed = group.reviewed(group.policy, review)
+
+    // Saving also clears any handovers that have just run out. A new roster has to do that, since
+    // they may not agree with it, but a repeated one leaves the rows as they are.
+    if is_repeat and reviewed == group { continue }
+    changes = save(edit state, name, group, reviewed, tx.now)
     if changes != (Changes { group: name }) { groups.push(changes) }
   }
 
@@ -72,6 +78,13 @@ pub fn confirm_hold(edit state: State, name: Str, hold: Str, now: Moment) -> Cha
 }
 
 fn save(edit state: State, name: Str, before: Group, take after: Group, now: Moment) -> Changes {
+  changes = changes_to(state, name, before, after, now)
+  is_saved = state.groups.read(name, saved => saved == after) else false
+  if not is_saved { state.groups.put(name, after) }
+  changes
+}
+
+fn changes_to(state: State, name: Str, before: Group, after: Group, now: Moment) -> Changes {
   var changes = Changes { group: name }
   for person in changed_people(before, after) {
     match (before.standings.get(person)?.status, after.standings.get(person)?.status) {
@@ -89,7 +102,6 @@ fn save(edit state: State, name: Str, before: Group, take after: Group, now: Mom
     }
   }
 
-  if after != before or not state.groups.has(name) { state.groups.put(name, after) }
   changes
 }
 

@@ -3,6 +3,7 @@
 import json { Json }
 import server/scenarios { Reply, kill, start, wait }
 import ./scenes { admin, grant_for, put_group, reader, submit, with_server }
+import ./staff { Job }
 
 type Department = sales | legal
 type Location = oslo | lima
@@ -358,4 +359,24 @@ test "the server agrees with a plain model" (crm: Settings, wiki: Settings, acti
       model.expect_same_holds()
     }
   })
+}
+
+// This calls the functions directly, so the job that clears expired handovers never runs.
+test "a new roster clears a handover that has run out, but the same roster saves nothing" {
+  seller = json.decode<Job>(json.encode(Desk {}))
+  lawyer = json.decode<Job>(json.encode(Desk { department: :legal }))
+  policy = json.decode<Policy>(scenes.policy_with(scenes.sales_rule))
+  var state = State {}, tx = saved_state.fake_tx("admin", Moment.epoch())
+  _ = define_group(edit state, edit tx, "crm", policy)
+  _ = submit_roster(edit state, edit tx, Map.of_pairs([("ann", seller)]))
+  _ = submit_roster(edit state, edit tx, Map.of_pairs([("ann", lawyer)]))
+  saved = state.groups.get("crm")
+
+  tx = saved_state.fake_tx("admin", Moment.epoch() + 49h)
+  _ = submit_roster(edit state, edit tx, Map.of_pairs([("ann", lawyer)]))
+  expect state.groups.get("crm") == saved
+
+  // If her handover stayed saved after she left, setting the clock back would let her in again.
+  expect submit_roster(edit state, edit tx, Roster()).groups.is_empty()
+  expect find_group(state, "crm", Moment.epoch()) == Group.new(policy)
 }
