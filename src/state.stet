@@ -2,7 +2,7 @@
 import server/saved_state { Tx }
 import server/store
 import ./access
-import ./group { Group }
+import ./group { Group, Standing }
 import ./membership { Exception }
 import ./staff { Job }
 
@@ -59,6 +59,15 @@ pub State is saved_state.Stored {
       }),
     )
 
+    tx.guard_rule(
+      "even an administrator's removals are held first if they're over the threshold",
+      groups.all_changes(before.groups, (_, was, group) => {
+        earlier = was else return true
+        later = group else return earlier.standings.all((_, it) => not it.is_live(tx.now))
+        skips_no_hold(earlier, later, tx.now)
+      }),
+    )
+
     only_expired = exceptions.all_changes(before.exceptions, (_, was, exception) => {
       was == exception or (was is some(ended) and ended.until <= tx.now and exception is none)
     })
@@ -70,14 +79,40 @@ pub State is saved_state.Stored {
   }
 }
 
-// This judges a change by its outcome alone, so it also covers routes that are added later.
+// The functions below judge a change by its outcome alone, so they also cover routes that are added
+// later. They don't share src/group.stet's counting, or one slip would change both.
 fn needs_no_confirmation(before: Group, after: Group, now: Moment) -> Bool {
-  var removed = 0
+  not lets_go(before, after, now, _ => true)
+    or (is_within_threshold(before, after, now)
+      and not lets_go(before, after, now, was => was.hold() is not none))
+}
+
+// An administrator may confirm a hold or end a handover, so this is about everyone else.
+fn skips_no_hold(before: Group, after: Group, now: Moment) -> Bool {
+  not lets_go(before, after, now, was => was.status is :matched)
+    or is_within_threshold(before, after, now)
+}
+
+// Whether any such member is removed, or is given a new time at which their access ends.
+fn lets_go(before: Group, after: Group, now: Moment, is_such: fn(Standing) -> Bool) -> Bool {
+  before.standings.any((person, was) => {
+    if not was.is_live(now) or not is_such(was) { return false }
+    kept = after.standings.get(person) else return true
+    kept.ends_at() is not none and kept.ends_at() != was.ends_at()
+  })
+}
+
+fn is_within_threshold(before: Group, after: Group, now: Moment) -> Bool {
+  var staying = 0, leaving = 0
   for person, was in before.standings {
-    if after.standings.has(person) or not was.is_live(now) { continue }
-    if was.hold() is not none { return false }
-    removed += 1
+    if not was.is_live(now) { continue }
+    match after.standings.get(person)?.status {
+      some(:matched) => staying += 1
+      some(:handover(until)) if was.ends_at() == until => {}  // It runs on.
+      else => leaving += 1
+    }
   }
 
-  removed * 100 <= before.policy.max_removal_percent * before.standings.size
+  percent = min(before.policy.max_removal_percent, after.policy.max_removal_percent)
+  leaving * 100 <= percent * (leaving + staying)
 }

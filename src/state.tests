@@ -1,7 +1,7 @@
 // Each test breaks a rule in `State.rules` on purpose, so that it's noticed if the rule is
 // weakened.
 import json
-import ./group { Review }
+import ./group { Held, Review }
 import ./policy { Percent, Policy, Rule }
 
 const today = Moment.epoch()
@@ -63,6 +63,80 @@ test "removals beyond the threshold need confirming" {
   full = with_staff(for_all_staff(50), "ann bo cy di")
   expect needs_no_confirmation(full, with_staff(for_all_staff(50), "ann bo"), today)
   expect not needs_no_confirmation(full, with_staff(for_all_staff(50), "ann"), today)
+}
+
+// Builds a group that may lose half of its members, whether or not a route could. Each letter is
+// one person: m is matched, w waits in a hold, h is in a handover, H is in a held one, x is in one
+// that has run out, and - isn't there.
+fn group_of(letters: Str, percent: Percent = 50) -> Group {
+  var standings = Map<Text, Standing>()
+  for at, letter in letters.bytes {
+    standings["p{at}"] = Standing {
+      rules: ["all"],
+      status: match letter {
+        'm' => :matched
+        'w' => :held(Held { hold: "hold", old_job: none, handover_until: today + 1h })
+        'h' => :handover(today + 1h)
+        'H' => :held_handover(today + 1h, "hold")
+        'x' => :handover(today)
+        else => continue
+      },
+    }
+  }
+
+  group.forged(for_all_staff(percent).policy, standings)
+}
+
+type Who = anyone | administrator | nobody
+
+fn who_may_save(was: Group, group: Group?) -> Who {
+  var before = State {}
+  before.groups.put("crm", was)
+  var after = copy before
+  if group is some(kept) { after.groups.put("crm", kept) } else { after.groups.remove("crm") }
+  for (role, who) in [(access.submitter, Who.anyone), (access.admin, :administrator)] {
+    var tx = saved_state.fake_tx("someone", today, role)
+    saved_state.run_rules(before, after, edit tx)
+    if tx.broken_rule is none { return who }
+  }
+
+  :nobody
+}
+
+fn who_may_change(before: Str, after: Str) -> Who {
+  who_may_save(group_of(before), group_of(after))
+}
+
+test who_may_change {
+  "mmmm", "mm--"   => :anyone
+  "mmmm", "m---"   => :nobody
+  "mmmm", "mwww"   => :anyone
+  // Starting a handover counts as a removal.
+  "mmmm", "mmh-"   => :anyone
+  "mmmm", "mhhh"   => :nobody
+  // Joiners and running handovers don't make a removal look small, and those who wait add to it.
+  "mmm--", "m--mm" => :nobody
+  "mmmhh", "m--hh" => :nobody
+  "mmw", "m-w"     => :nobody
+  "mmH", "m-H"     => :nobody
+  // Ending a handover early counts too, but not clearing one that has run out.
+  "mh", "m-"       => :anyone
+  "mhh", "m--"     => :administrator
+  "mmxx", "m---"   => :anyone
+  // The only other way out of a hold is back to what they had.
+  "mmmw", "mmm-"   => :administrator
+  "mmmw", "mmmh"   => :administrator
+  "mmmw", "mmmH"   => :administrator
+  "mmmH", "mmm-"   => :administrator
+  "mmmw", "mmmm"   => :anyone
+  "mmmH", "mmmh"   => :anyone
+}
+
+test "neither a new threshold nor deleting the group gets around the threshold" {
+  expect who_may_save(group_of("mmmm"), group_of("m---", percent: 100)) == :nobody
+  expect who_may_save(group_of("mmmm"), group_of("mm--", percent: 25)) == :nobody
+  expect who_may_save(group_of(each("m", "w", "h")), none) == :nobody
+  expect who_may_save(group_of("x"), none) == :administrator
 }
 
 test "only an administrator changes an exception before it expires" {
