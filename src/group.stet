@@ -181,6 +181,10 @@ spec fn is_let_go(was: Standing, standing: Standing?) -> Bool {
   kept.ends_at() is not none and kept.ends_at() != was.ends_at()
 }
 
+spec fn is_handed_over(was: Standing, standing: Standing?, end: Moment) -> Bool {
+  standing is some(kept) and kept.rules == was.rules and kept.status == :handover(end)
+}
+
 // Whether a rule admits them again, or they're back in the handover that they had.
 spec fn is_reprieve(was: Standing, standing: Standing) -> Bool {
   standing.status is :matched or (standing.status is :handover(until) and was.ends_at() == until)
@@ -241,6 +245,8 @@ fn Review.unmatched(self, person: Str, status: Status, terms: Terms) -> Status? 
 
 // Returns the group once the removals in `hold` have taken effect.
 pub fn Group.confirmed(self, hold: Str, roster: Roster, now: Moment) -> Group {
+  claim result.policy == @policy
+
   // Confirming a hold affects nobody who isn't in it, and leaves nobody in it.
   claim every person, was in @standings {
     was.hold() == hold or result.standings.get(person) == was
@@ -248,6 +254,20 @@ pub fn Group.confirmed(self, hold: Str, roster: Roster, now: Moment) -> Group {
 
   claim every person, standing in result.standings {
     @standings.has(person) and standing.hold() != hold
+  }
+
+  // Those who have changed jobs get what's left of their handover, and the rest get nothing.
+  claim every person, was in @standings {
+    if was.hold() == hold {
+      if was.status is :held(held)
+          and roster.get(person) is some(job)
+          and held.old_job != job
+          and now < held.handover_until {
+        is_handed_over(was, result.standings.get(person), held.handover_until)
+      } else {
+        not result.standings.has(person)
+      }
+    }
   }
 
   claim if @is_settled(roster) { result.is_settled(roster) }
@@ -294,6 +314,15 @@ pub fn Group.next_expiry(self) -> Moment? {
 
 // Returns false if the person isn't in a handover.
 pub fn Group.end_handover(edit self, person: Str) -> Bool {
+  claim @policy == old @policy
+
+  // It ends that person's handover, and nothing else.
+  claim result == ((old @standings).get(person) is some(was) and was.ends_at() is not none)
+  claim every each: Text {
+    @standings.get(each)
+      == if result and each == person { none } else { (old @standings).get(each) }
+  }
+
   standing = @standings.get(person) else return false
   if standing.ends_at() is none { return false }
   @standings.swap_remove(person)
