@@ -76,6 +76,51 @@ pub fn Group.reviewed(self, policy: Policy, review: Review) -> Group {
   claim @standings.count((person, was) => is_let_go(was, result.standings.get(person))) * 100
     <= @policy.max_removal_percent * @standings.size
 
+  // If too many are leaving, none of them is let go. Otherwise nobody new is held.
+  spec is_too_many = @would_lose_too_many(policy, review.roster)
+  claim every person, was in @standings {
+    if is_too_many { not is_let_go(was, result.standings.get(person)) }
+  }
+
+  claim every person, standing in result.standings {
+    if standing.hold() is some(hold) and @standings.get(person) != standing {
+      is_too_many and hold == review.hold
+    }
+  }
+
+  // Unless it's held, losing the last rule ends a standing at once. Only a transfer gets a
+  // handover, and it's for exactly the group's period.
+  spec handover_end = review.now + 1h * policy.handover_hours
+  claim every person, was in @standings {
+    if was.status is :matched and not policy.admits(review.roster.get(person)) and not is_too_many {
+      if review.is_transfer(person) and review.now < handover_end {
+        is_handed_over(was, result.standings.get(person), handover_end)
+      } else {
+        not result.standings.has(person)
+      }
+    }
+  }
+
+  // If it's held, the hold records their old job and their handover's end. A rule's edit earns
+  // none.
+  claim every person, was in @standings {
+    if was.status is :matched and not policy.admits(review.roster.get(person)) and is_too_many {
+      result.standings.get(person)?.status is some(:held(held))
+        and held.old_job == review.previous.get(person)
+        and held.handover_until
+          == if review.roster.get(person) == held.old_job { review.now } else { handover_end }
+    }
+  }
+
+  // A handover runs on for as long as they're on the roster and no rule admits them.
+  claim every person, was in @standings {
+    if was.ends_at() is some(end)
+        and review.roster.get(person) is some(job)
+        and not policy.admits(job) {
+      is_handed_over(was, result.standings.get(person), end)
+    }
+  }
+
   // No review carries out a held removal, or moves it to another hold.
   claim every person, was in @standings {
     if was.hold() is not none {
@@ -85,7 +130,6 @@ pub fn Group.reviewed(self, policy: Policy, review: Review) -> Group {
   }
 
   // A transfer keeps their access for the handover period.
-  spec handover_end = review.now + 1h * policy.handover_hours
   claim every person, was in @standings {
     if was.status is :matched
         and review.now < handover_end
@@ -152,6 +196,13 @@ pub fn Group.reviewed(self, policy: Policy, review: Review) -> Group {
     }
   }
 
+  // `loses_over` counted the same people as the threshold does.
+  prove @standings.count((person, _) => matches.has(person))
+    == @standings.count((person, _) => policy.admits(review.roster.get(person)))
+  prove @standings.count((person, was) => is_leaving(person, was, matches, review.roster))
+    == @standings.count((person, was) => loses_support(was, policy, review.roster.get(person)))
+  prove terms.must_wait == is_too_many
+
   // Those who are let go are among those whom `loses_over` counted.
   prove every person, was in @standings {
     if is_let_go(was, standings.get(person)) {
@@ -174,6 +225,25 @@ pub fn Group.reviewed(self, policy: Policy, review: Review) -> Group {
   }
 
   Group { policy, standings }
+}
+
+// The threshold, as README.md gives it. An edit has to be within both the old one and the new.
+spec fn Group.would_lose_too_many(self, policy: Policy, roster: Roster) -> Bool {
+  staying = @standings.count((person, _) => policy.admits(roster.get(person)))
+  leaving = @standings.count((person, was) => loses_support(was, policy, roster.get(person)))
+  leaving * 100 > @policy.max_removal_percent * (leaving + staying)
+    or leaving * 100 > policy.max_removal_percent * (leaving + staying)
+}
+
+spec fn loses_support(was: Standing, policy: Policy, job: Job?) -> Bool {
+  match was.status {
+    :matched | :held(_) => not policy.admits(job)
+    :handover(_) | :held_handover(_, _) => job is none
+  }
+}
+
+spec fn Review.is_transfer(self, person: Text) -> Bool {
+  @roster.get(person) is some(job) and @previous.get(person) != job
 }
 
 spec fn is_let_go(was: Standing, standing: Standing?) -> Bool {

@@ -50,9 +50,14 @@ pub fn Policy.handover(self) -> Duration { 1h * @handover_hours }
 
 pub type RuleNames = List<Text> where it.size > 0
 
+// Whether a rule admits someone with this job. Those who aren't on the roster have none.
+pub spec fn Policy.admits(self, current_job: Job?) -> Bool {
+  current_job is some(job) and any rule in @rules { rule.admits(job) }
+}
+
 // Returns everyone on the roster whom a rule admits, with the names of the rules that do.
 pub fn Policy.matches(self, roster: Roster) -> Map<Text, RuleNames> {
-  claim every person, job in roster { result.has(person) == (@rules_admitting(job).size > 0) }
+  claim every person: Text { result.has(person) == @admits(roster.get(person)) }
   claim every person, names in result {
     roster.get(person) is some(job) and names == @rules_admitting(job)
   }
@@ -67,6 +72,7 @@ pub fn Policy.matches(self, roster: Roster) -> Map<Text, RuleNames> {
 }
 
 pub fn Policy.rules_admitting(self, job: Job) -> List<Text> {
+  claim (result.size > 0) == @admits(job)
   claim every rule in @rules {
     if rule.admits(job) { result.has(rule.name) }
   }
