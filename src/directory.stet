@@ -18,6 +18,11 @@ pub data Changes is Json {
 }
 
 pub fn find_group(state: State, name: Str, now: Moment) -> Group? {
+  claim (result is none) == (state.groups.row(name) is none)
+  claim if state.groups.row(name) is some(saved) and result is some(group) {
+    group.reflects_as_much_as(saved)
+  }
+
   state.groups.read(name, group => group.as_of(now))
 }
 
@@ -29,29 +34,34 @@ pub data RosterReport is Json {
   groups: List<Changes>,  // only those that had any
 }
 
+spec fn has_roster(state: State, roster: Roster) -> Bool {
+  every person: Text { state.people.row(person) == roster.get(person) }
+}
+
+fn saved_roster(state: State) -> Roster {
+  claim has_roster(state, result)
+
+  state.people.all().to_map()
+}
+
 pub fn submit_roster(edit state: State, edit tx: Tx, roster: Roster) -> RosterReport {
-  previous = state.people.all().to_map()
-  for id, _ in previous {
-    if not roster.has(id) { state.people.remove(id) }
+  // It saves exactly this roster, and brings every group into line with it.
+  claim has_roster(state, roster)
+  claim if (old state).is_settled() { state.is_settled() }
+
+  // The roster that's already saved changes no row, and reports no change to a group.
+  claim if (old state).is_settled() and has_roster(old state, roster) {
+    identical(state, old state) and result.groups.is_empty()
   }
 
-  for id, job in roster {
-    if previous.get(id) != job { state.people.put(id, job) }
-  }
+  // No roster touches an exception.
+  claim identical(state.exceptions, old state.exceptions)
 
-  review = Review { previous, roster, now: tx.now, hold: tx.new_id() }
+  previous = saved_roster(state)
   is_repeat = roster == previous
-  var groups = List<Changes>()
-  for name in state.groups.all().keys() {
-    group = find_group(state, name, tx.now) else panic("a listed group is there")
-    reviewed = group.reviewed(group.policy, review)
-
-    // Saving also clears any handovers that have just run out. A new roster has to do that, since
-    // they may not agree with it, but a repeated one leaves the rows as they are.
-    if is_repeat and reviewed == group { continue }
-    changes = save(edit state, name, group, reviewed, tx.now)
-    if changes != (Changes { group: name }) { groups.push(changes) }
-  }
+  if not is_repeat { replace_people(edit state, previous, roster) }
+  review = Review { previous, roster, now: tx.now, hold: tx.new_id() }
+  groups = review_groups(edit state, review, is_repeat)
 
   RosterReport {
     people: roster.size,
@@ -62,9 +72,72 @@ pub fn submit_roster(edit state: State, edit tx: Tx, roster: Roster) -> RosterRe
   }
 }
 
+fn replace_people(edit state: State, previous: Roster, roster: Roster) {
+  proved require has_roster(state, previous)
+  claim has_roster(state, roster)
+
+  for id, _ in previous {
+    invariant every each: Text {
+      state.people.row(each)
+        == if _rest.has(each) or roster.has(each) { previous.get(each) } else { none }
+    }
+
+    if not roster.has(id) { state.people.remove(id) }
+  }
+
+  for id, job in roster {
+    invariant every each: Text {
+      state.people.row(each) == if _rest.has(each) { previous.get(each) } else { roster.get(each) }
+    }
+
+    if previous.get(id) != job { state.people.put(id, job) }
+  }
+}
+
+spec fn all_settled(state: State, roster: Roster) -> Bool {
+  every name: Text {
+    if state.groups.row(name) is some(group) { group.is_settled(roster) }
+  }
+}
+
+fn review_groups(edit state: State, review: Review, is_repeat: Bool) -> List<Changes> {
+  claim if not is_repeat { all_settled(state, review.roster) }
+  claim if is_repeat and all_settled(old state, review.roster) {
+    identical(state, old state) and result.is_empty()
+  }
+
+  var groups = List<Changes>()
+  names = state.groups.all().keys()
+  for done, name in names {
+    invariant every each: Text { state.groups.row(each) is none or names.has(each) }
+    invariant if not is_repeat {
+      every i in 0..done {
+        state.groups.row(names[i]) is some(group) and group.is_settled(review.roster)
+      }
+    }
+
+    invariant if is_repeat and all_settled(old state, review.roster) {
+      identical(state, old state) and groups.is_empty()
+    }
+
+    group = find_group(state, name, review.now) else panic("a listed group is there")
+    reviewed = group.reviewed(group.policy, review)
+
+    // Saving also clears any handovers that have just run out. A new roster has to do that, since
+    // they may not agree with it, but a repeated one leaves the rows as they are.
+    if is_repeat and reviewed == group { continue }
+    changes = save(edit state, name, group, reviewed, review.now)
+    if changes != (Changes { group: name }) { groups.push(changes) }
+  }
+
+  groups
+}
+
 // Creates or changes a group, and applies its rules to the latest roster.
 pub fn define_group(edit state: State, edit tx: Tx, name: Str, policy: Policy) -> Changes {
-  roster = state.people.all().to_map()
+  claim if (old state).is_settled() { state.is_settled() }
+
+  roster = saved_roster(state)
   review = Review { previous: roster, roster, now: tx.now, hold: tx.new_id() }
   group = find_group(state, name, tx.now) else Group.new(policy)
   save(edit state, name, group, group.reviewed(policy, review), tx.now)
@@ -72,12 +145,21 @@ pub fn define_group(edit state: State, edit tx: Tx, name: Str, policy: Policy) -
 
 // Returns none unless the group has such a hold.
 pub fn confirm_hold(edit state: State, name: Str, hold: Str, now: Moment) -> Changes? {
+  claim if (old state).is_settled() { state.is_settled() }
+
   group = try find_group(state, name, now)
   if not group.standings.any((_, standing) => standing.hold() == hold) { return none }
-  save(edit state, name, group, group.confirmed(hold, state.people.all().to_map(), now), now)
+  save(edit state, name, group, group.confirmed(hold, saved_roster(state), now), now)
 }
 
 fn save(edit state: State, name: Str, before: Group, take after: Group, now: Moment) -> Changes {
+  claim state.groups.row(name) is some(saved)
+    and saved == old after
+    and saved.reflects_as_much_as(old after)
+  claim every other: Text {
+    other == name or identical(state.groups.row(other), (old state).groups.row(other))
+  }
+
   changes = changes_to(state, name, before, after, now)
   is_saved = state.groups.read(name, saved => saved == after) else false
   if not is_saved { state.groups.put(name, after) }

@@ -261,10 +261,23 @@ spec fn is_reprieve(was: Standing, standing: Standing) -> Bool {
 }
 
 // Whether the group already reflects this roster.
-spec fn Group.is_settled(self, roster: Roster) -> Bool {
-  (every person, job in roster {
-    @policy.rules_admitting(job).size == 0 or @standings.has(person)
-  }) and every person, standing in @standings { suits(standing, @policy, roster.get(person)) }
+pub spec fn Group.is_settled(self, roster: Roster) -> Bool {
+  every person: Text { @reflects(person, roster.get(person)) }
+}
+
+// The same for one person, whose job is none if they aren't on the roster.
+pub spec fn Group.reflects(self, person: Text, job: Job?) -> Bool {
+  standing = @standings.get(person) else return not @policy.admits(job)
+  suits(standing, @policy, job)
+}
+
+// Whether this group reflects every roster that `earlier` does.
+pub spec fn Group.reflects_as_much_as(self, earlier: Group) -> Bool {
+  every person: Text {
+    every job: Job? {
+      if earlier.reflects(person, job) { @reflects(person, job) }
+    }
+  }
 }
 
 spec fn suits(standing: Standing, policy: Policy, current_job: Job?) -> Bool {
@@ -371,9 +384,9 @@ pub fn Group.as_of(self, now: Moment) -> Group {
     }
   }
 
-  claim every roster: Roster {
-    if @is_settled(roster) { result.is_settled(roster) }
-  }
+  claim result.policy == @policy
+  claim every person, _ in result.standings { @standings.has(person) }
+  claim result.reflects_as_much_as(self)
 
   Group { policy: @policy, standings: @standings.filter((_, standing) => standing.is_live(now)) }
 }
@@ -392,6 +405,8 @@ pub fn Group.end_handover(edit self, person: Str) -> Bool {
     @standings.get(each)
       == if result and each == person { none } else { (old @standings).get(each) }
   }
+
+  claim @reflects_as_much_as(old self)
 
   standing = @standings.get(person) else return false
   if standing.ends_at() is none { return false }

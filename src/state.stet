@@ -34,6 +34,19 @@ pub fn State.has_exception(self, group: Str, person: Str, now: Moment) -> Bool {
   @exceptions.get((group, person)) is some(exception) and exception.is_live(now)
 }
 
+// Whether every saved group agrees with the saved roster.
+pub spec fn State.is_settled(self) -> Bool {
+  every name: Text {
+    if @groups.row(name) is some(group) { @agrees_with(group) }
+  }
+}
+
+pub spec fn State.agrees_with(self, group: Group) -> Bool {
+  every person: Text { group.reflects(person, @people.row(person)) }
+}
+
+pub proof fn new_state_is_settled() { claim State {}.is_settled() }
+
 pub State is saved_state.Stored {
   // This runs after every change, whichever route or job made it. If a rule is broken, nothing is
   // saved.
@@ -76,6 +89,11 @@ pub State is saved_state.Stored {
       "only an administrator changes an exception before it expires",
       tx.role >= access.admin or only_expired,
     )
+
+    // This is proved of every route and job, and never runs.
+    if not tx.skips_proof {
+      proved require if before.is_settled() { after.is_settled() }
+    }
   }
 }
 
