@@ -20,7 +20,7 @@ pub data Changes is Json {
 pub fn find_group(state: State, name: Str, now: Moment) -> Group? {
   claim (result is none) == (state.groups.row(name) is none)
   claim if state.groups.row(name) is some(saved) and result is some(group) {
-    group.reflects_as_much_as(saved)
+    identical(group, saved.as_of(now)) and group.reflects_as_much_as(saved)
   }
 
   state.groups.read(name, group => group.as_of(now))
@@ -52,6 +52,11 @@ pub fn submit_roster(edit state: State, edit tx: Tx, roster: Roster) -> RosterRe
   // The roster that's already saved changes no row, and reports no change to a group.
   claim if (old state).is_settled() and has_roster(old state, roster) {
     identical(state, old state) and result.groups.is_empty()
+  }
+
+  // Transfers are found by comparing it with the saved roster, and their handovers begin now.
+  claim before review_groups(_, used, _) {
+    has_roster(old state, used.previous) and used.roster == roster and used.now == (old tx).now
   }
 
   // No roster touches an exception.
@@ -100,7 +105,22 @@ spec fn all_settled(state: State, roster: Roster) -> Bool {
   }
 }
 
+spec fn is_reviewed(before: State, after: State, name: Text, review: Review) -> Bool {
+  was = before.groups.row(name) else return after.groups.row(name) is none
+  after.groups.row(name) is some(saved) and next_group(was, review) == saved
+}
+
+// Only claims call this. To a proof, its result is none if the review doesn't return.
+fn next_group(was: Group, review: Review) -> Group? {
+  was.as_of(review.now).reviewed(was.policy, review)
+}
+
 fn review_groups(edit state: State, review: Review, is_repeat: Bool) -> List<Changes> {
+  // After a new roster, each saved group is what `Group.reviewed` makes of it.
+  claim if not is_repeat {
+    every name: Text { is_reviewed(old state, state, name, review) }
+  }
+
   claim if not is_repeat { all_settled(state, review.roster) }
   claim if is_repeat and all_settled(old state, review.roster) {
     identical(state, old state) and result.is_empty()
@@ -113,6 +133,14 @@ fn review_groups(edit state: State, review: Review, is_repeat: Bool) -> List<Cha
     invariant if not is_repeat {
       every i in 0..done {
         state.groups.row(names[i]) is some(group) and group.is_settled(review.roster)
+      }
+    }
+
+    invariant every each: Text {
+      if names[..done].has(each) {
+        is_repeat or is_reviewed(old state, state, each, review)
+      } else {
+        identical(state.groups.row(each), (old state).groups.row(each))
       }
     }
 
@@ -137,6 +165,17 @@ fn review_groups(edit state: State, review: Review, is_repeat: Bool) -> List<Cha
 pub fn define_group(edit state: State, edit tx: Tx, name: Str, policy: Policy) -> Changes {
   claim if (old state).is_settled() { state.is_settled() }
 
+  // It saves the review of this policy against the saved roster, in which nobody is a transfer.
+  claim before Group.reviewed(live, wanted, used) {
+    wanted == policy
+      and has_roster(old state, used.previous)
+      and has_roster(old state, used.roster)
+      and used.now == (old tx).now
+      and if (old state).groups.row(name) is some(was) { identical(live, was.as_of(used.now)) }
+  }
+
+  claim last Group.reviewed returned reviewed and state.groups.row(name) == reviewed
+
   roster = saved_roster(state)
   review = Review { previous: roster, roster, now: tx.now, hold: tx.new_id() }
   group = find_group(state, name, tx.now) else Group.new(policy)
@@ -146,6 +185,18 @@ pub fn define_group(edit state: State, edit tx: Tx, name: Str, policy: Policy) -
 // Returns none unless the group has such a hold.
 pub fn confirm_hold(edit state: State, name: Str, hold: Str, now: Moment) -> Changes? {
   claim if (old state).is_settled() { state.is_settled() }
+
+  // A hold can be confirmed for as long as anyone is in it, and that's saved.
+  claim if (old state).groups.row(name) is some(was) {
+    (result is not none) == any _, it in was.standings { it.is_live(now) and it.hold() == hold }
+  }
+
+  claim if result is none {
+    identical(state, old state)
+  } else {
+    (old state).groups.row(name) is some(was)
+      and state.groups.row(name) == was.as_of(now).confirmed(hold, saved_roster(old state), now)
+  }
 
   group = try find_group(state, name, now)
   if not group.standings.any((_, standing) => standing.hold() == hold) { return none }
