@@ -4,7 +4,7 @@ import server/saved_state { Tx }
 import ./group { Group, Held, Review }
 import ./policy { Policy }
 import ./staff { Roster }
-import ./state { State }
+import ./state { State, review_skips_no_hold, skips_no_hold }
 
 // What one change did to one group. Each list is of people's ids, in order.
 pub data Changes is Json {
@@ -20,7 +20,9 @@ pub data Changes is Json {
 pub fn find_group(state: State, name: Str, now: Moment) -> Group? {
   claim (result is none) == (state.groups.row(name) is none)
   claim if state.groups.row(name) is some(saved) and result is some(group) {
-    identical(group, saved.as_of(now)) and group.reflects_as_much_as(saved)
+    identical(group, saved.as_of(now))
+      and group.is_live_part_of(saved, now)
+      and group.reflects_as_much_as(saved)
   }
 
   state.groups.read(name, group => group.as_of(now))
@@ -32,10 +34,6 @@ pub data RosterReport is Json {
   transferred: Int,
   departed: Int,
   groups: List<Changes>,  // only those that had any
-}
-
-spec fn has_roster(state: State, roster: Roster) -> Bool {
-  every person: Text { state.people.row(person) == roster.get(person) }
 }
 
 fn saved_roster(state: State) -> Roster {
@@ -58,6 +56,8 @@ pub fn submit_roster(edit state: State, edit tx: Tx, roster: Roster) -> RosterRe
   claim before review_groups(_, used, _) {
     has_roster(old state, used.previous) and used.roster == roster and used.now == (old tx).now
   }
+
+  claim holds_first(old state, state, tx.now)
 
   // No roster touches an exception.
   claim identical(state.exceptions, old state.exceptions)
@@ -99,28 +99,13 @@ fn replace_people(edit state: State, previous: Roster, roster: Roster) {
   }
 }
 
-spec fn all_settled(state: State, roster: Roster) -> Bool {
-  every name: Text {
-    if state.groups.row(name) is some(group) { group.is_settled(roster) }
-  }
-}
-
-spec fn is_reviewed(before: State, after: State, name: Text, review: Review) -> Bool {
-  was = before.groups.row(name) else return after.groups.row(name) is none
-  after.groups.row(name) is some(saved) and next_group(was, review) == saved
-}
-
-// Only claims call this. To a proof, its result is none if the review doesn't return.
-fn next_group(was: Group, review: Review) -> Group? {
-  was.as_of(review.now).reviewed(was.policy, review)
-}
-
 fn review_groups(edit state: State, review: Review, is_repeat: Bool) -> List<Changes> {
   // After a new roster, each saved group is what `Group.reviewed` makes of it.
   claim if not is_repeat {
     every name: Text { is_reviewed(old state, state, name, review) }
   }
 
+  claim holds_first(old state, state, review.now)
   claim if not is_repeat { all_settled(state, review.roster) }
   claim if is_repeat and all_settled(old state, review.roster) {
     identical(state, old state) and result.is_empty()
@@ -144,12 +129,14 @@ fn review_groups(edit state: State, review: Review, is_repeat: Bool) -> List<Cha
       }
     }
 
+    invariant holds_first(old state, state, review.now)
     invariant if is_repeat and all_settled(old state, review.roster) {
       identical(state, old state) and groups.is_empty()
     }
 
     group = find_group(state, name, review.now) else panic("a listed group is there")
     reviewed = group.reviewed(group.policy, review)
+    proof review_skips_no_hold(state.groups.row(name) else group, group, reviewed, review)
 
     // Saving also clears any handovers that have just run out. A new roster has to do that, since
     // they may not agree with it, but a repeated one leaves the rows as they are.
@@ -164,6 +151,7 @@ fn review_groups(edit state: State, review: Review, is_repeat: Bool) -> List<Cha
 // Creates or changes a group, and applies its rules to the latest roster.
 pub fn define_group(edit state: State, edit tx: Tx, name: Str, policy: Policy) -> Changes {
   claim if (old state).is_settled() { state.is_settled() }
+  claim holds_first(old state, state, tx.now)
 
   // It saves the review of this policy against the saved roster, in which nobody is a transfer.
   claim before Group.reviewed(live, wanted, used) {
@@ -174,12 +162,14 @@ pub fn define_group(edit state: State, edit tx: Tx, name: Str, policy: Policy) -
       and if (old state).groups.row(name) is some(was) { identical(live, was.as_of(used.now)) }
   }
 
-  claim last Group.reviewed returned reviewed and state.groups.row(name) == reviewed
+  claim last Group.reviewed returned answer and state.groups.row(name) == answer
 
   roster = saved_roster(state)
   review = Review { previous: roster, roster, now: tx.now, hold: tx.new_id() }
   group = find_group(state, name, tx.now) else Group.new(policy)
-  save(edit state, name, group, group.reviewed(policy, review), tx.now)
+  reviewed = group.reviewed(policy, review)
+  proof review_skips_no_hold(state.groups.row(name) else group, group, reviewed, review)
+  save(edit state, name, group, reviewed, tx.now)
 }
 
 // Returns none unless the group has such a hold.
@@ -209,6 +199,10 @@ fn save(edit state: State, name: Str, before: Group, take after: Group, now: Mom
     and saved.reflects_as_much_as(old after)
   claim every other: Text {
     other == name or identical(state.groups.row(other), (old state).groups.row(other))
+  }
+
+  claim if (old state).groups.row(name) is some(was) and skips_no_hold(was, old after, now) {
+    state.groups.row(name) is some(saved) and skips_no_hold(was, saved, now)
   }
 
   changes = changes_to(state, name, before, after, now)
@@ -250,4 +244,36 @@ fn changed_people(before: Group, after: Group) -> List<Text> {
 
   people.sort()
   people
+}
+
+// The rest is terms for the claims above.
+
+spec fn has_roster(state: State, roster: Roster) -> Bool {
+  every person: Text { state.people.row(person) == roster.get(person) }
+}
+
+// Whether every group is still there, and none has lost more than its threshold without a hold.
+spec fn holds_first(before: State, after: State, now: Moment) -> Bool {
+  every name: Text {
+    if before.groups.row(name) is some(was) {
+      after.groups.row(name) is some(group) and skips_no_hold(was, group, now)
+    }
+  }
+}
+
+spec fn all_settled(state: State, roster: Roster) -> Bool {
+  every name: Text {
+    if state.groups.row(name) is some(group) { group.is_settled(roster) }
+  }
+}
+
+spec fn is_reviewed(before: State, after: State, name: Text, review: Review) -> Bool {
+  was = before.groups.row(name) else return after.groups.row(name) is none
+  after.groups.row(name) is some(saved) and next_group(was, review) == saved
+}
+
+// This isn't a spec function, so that a proof can take its result as none if the review
+// doesn't return.
+fn next_group(was: Group, review: Review) -> Group? {
+  was.as_of(review.now).reviewed(was.policy, review)
 }

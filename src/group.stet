@@ -152,6 +152,9 @@ pub fn Group.reviewed(self, policy: Policy, review: Review) -> Group {
     review.roster.has(person) or standing.hold() is not none
   }
 
+  // This restates two of those claims, for the proof of `State.rules`.
+  claim @is_spared(result, review.roster)
+
   // A second review against the same roster changes nothing.
   claim result.is_settled(review.roster)
   claim if policy == @policy and @is_settled(review.roster) { result.standings == @standings }
@@ -228,14 +231,28 @@ pub fn Group.reviewed(self, policy: Policy, review: Review) -> Group {
 }
 
 // The threshold, as README.md gives it. An edit has to be within both the old one and the new.
-spec fn Group.would_lose_too_many(self, policy: Policy, roster: Roster) -> Bool {
+pub spec fn Group.would_lose_too_many(self, policy: Policy, roster: Roster) -> Bool {
   staying = @standings.count((person, _) => policy.admits(roster.get(person)))
   leaving = @standings.count((person, was) => loses_support(was, policy, roster.get(person)))
   leaving * 100 > @policy.max_removal_percent * (leaving + staying)
     or leaving * 100 > policy.max_removal_percent * (leaving + staying)
 }
 
-spec fn loses_support(was: Standing, policy: Policy, job: Job?) -> Bool {
+// Whether `after` lets nobody go if too many are leaving, and cuts no employee's handover short.
+pub spec fn Group.is_spared(self, after: Group, roster: Roster) -> Bool {
+  every person, was in @standings {
+    (if @would_lose_too_many(after.policy, roster) {
+      not is_let_go(was, after.standings.get(person))
+    })
+      and if was.ends_at() is some(end)
+          and roster.get(person) is some(job)
+          and not after.policy.admits(job) {
+            is_handed_over(was, after.standings.get(person), end)
+          }
+  }
+}
+
+pub spec fn loses_support(was: Standing, policy: Policy, job: Job?) -> Bool {
   match was.status {
     :matched | :held(_) => not policy.admits(job)
     :handover(_) | :held_handover(_, _) => job is none
@@ -384,11 +401,15 @@ pub fn Group.as_of(self, now: Moment) -> Group {
     }
   }
 
-  claim result.policy == @policy
-  claim every person, _ in result.standings { @standings.has(person) }
+  claim result.is_live_part_of(self, now)
   claim result.reflects_as_much_as(self)
 
   Group { policy: @policy, standings: @standings.filter((_, standing) => standing.is_live(now)) }
+}
+
+pub spec fn Group.is_live_part_of(self, whole: Group, now: Moment) -> Bool {
+  @policy == whole.policy
+    and @standings.entry_list() == whole.standings.entry_list().filter(it => it.value.is_live(now))
 }
 
 pub fn Group.next_expiry(self) -> Moment? {

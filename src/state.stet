@@ -2,9 +2,12 @@
 import server/saved_state { Tx }
 import server/store
 import ./access
-import ./group { Group, Standing }
+import ./group { Group, Review, Standing }
 import ./membership { Exception }
+import ./policy { Policy }
 import ./staff { Job }
+
+part proofs/state
 
 pub type State {
   pub people: store.Table<Text, Job> = store.Table(),  // the latest roster
@@ -72,14 +75,17 @@ pub State is saved_state.Stored {
       }),
     )
 
-    tx.guard_rule(
+    held_first = groups.all_changes(before.groups, (_, was, group) => {
+      earlier = was else return true
+      later = group else return earlier.standings.all((_, it) => not it.is_live(tx.now))
+      skips_no_hold(earlier, later, tx.now)
+    })
+
+    kept_held_first = tx.keeps_rule(
       "even an administrator's removals are held first if they're over the threshold",
-      groups.all_changes(before.groups, (_, was, group) => {
-        earlier = was else return true
-        later = group else return earlier.standings.all((_, it) => not it.is_live(tx.now))
-        skips_no_hold(earlier, later, tx.now)
-      }),
+      held_first,
     )
+    proved require kept_held_first
 
     only_expired = exceptions.all_changes(before.exceptions, (_, was, exception) => {
       was == exception or (was is some(ended) and ended.until <= tx.now and exception is none)
@@ -106,7 +112,7 @@ fn needs_no_confirmation(before: Group, after: Group, now: Moment) -> Bool {
 }
 
 // An administrator may confirm a hold or end a handover, so this is about everyone else.
-fn skips_no_hold(before: Group, after: Group, now: Moment) -> Bool {
+pub fn skips_no_hold(before: Group, after: Group, now: Moment) -> Bool {
   not lets_go(before, after, now, was => was.status is :matched)
     or is_within_threshold(before, after, now)
 }
@@ -121,16 +127,22 @@ fn lets_go(before: Group, after: Group, now: Moment, is_such: fn(Standing) -> Bo
 }
 
 fn is_within_threshold(before: Group, after: Group, now: Moment) -> Bool {
-  var staying = 0, leaving = 0
-  for person, was in before.standings {
-    if not was.is_live(now) { continue }
-    match after.standings.get(person)?.status {
-      some(:matched) => staying += 1
-      some(:handover(until)) if was.ends_at() == until => {}  // It runs on.
-      else => leaving += 1
-    }
-  }
+  staying =
+    before.standings.count((person, was) => was.is_live(now) and stays(after.standings.get(person)))
+  leaving = before.standings.count(
+    (person, was) => was.is_live(now) and leaves(was, after.standings.get(person))
+  )
+  leaving * 100 <= before.policy.max_removal_percent * (leaving + staying)
+    and leaving * 100 <= after.policy.max_removal_percent * (leaving + staying)
+}
 
-  percent = min(before.policy.max_removal_percent, after.policy.max_removal_percent)
-  leaving * 100 <= percent * (leaving + staying)
+fn stays(standing: Standing?) -> Bool { standing?.status is some(:matched) }
+
+// A handover that runs on counts as neither staying nor leaving.
+fn leaves(was: Standing, standing: Standing?) -> Bool {
+  match standing?.status {
+    some(:matched) => false
+    some(:handover(until)) => was.ends_at() != until
+    none | some(:held(_) | :held_handover(_, _)) => true
+  }
 }
