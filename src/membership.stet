@@ -24,12 +24,24 @@ pub fn supports(standing: Standing?, exception: Exception?, now: Moment) -> List
       some(:matched | :held(_)) => false
     } and if exception is some(granted) { granted.until <= now })
 
-  // Each support names its source, and none has run out.
+  // Someone with both a standing and an exception is shown both.
+  claim result.size
+    == (if standing is some(own) and own.is_live(now) { 1 } else { 0 })
+      + (if exception is some(granted) and now < granted.until { 1 } else { 0 })
+  claim if result.size == 2 {
+    result[0] is not :exception(_) and result[1] is :exception(_)
+  }
+
+  // Each support names its source and any hold, and none has run out.
   claim every support in result {
     match support {
-      :rule(rule) => standing is some(own) and rule.rules == own.rules and own.ends_at() is none
+      :rule(rule) => standing is some(own)
+        and rule.rules == own.rules
+        and rule.hold == own.hold()
+        and own.ends_at() is none
       :handover(handover) => standing is some(own)
         and handover.rules == own.rules
+        and handover.hold == own.hold()
         and own.ends_at() == handover.until
         and now < handover.until
       :exception(granted) => exception == granted and now < granted.until

@@ -20,8 +20,26 @@ type People = List<Person> where it.size <= 100_000
 data Submission is Json { people: People }
 
 fn Submission.roster(self) -> Roster {
+  // It's refused only if someone is listed twice, and otherwise has just the jobs that were sent.
+  claim fails == any later in 0..@people.size {
+    any earlier in 0..later { @people[earlier].id == @people[later].id }
+  }
+
+  claim if succeeds {
+    result.size == @people.size and every person in @people {
+      result.get(person.id) is some(job)
+        and job.department == person.department
+        and job.location == person.location
+        and job.level == person.level
+    }
+  }
+
   var roster = Roster()
   for at, person in @people {
+    invariant every id, _ in roster {
+      any earlier in 0..at { @people[earlier].id == id }
+    }
+
     if roster.has(person.id) {
       fail error.with_field(
         error.bad_request("Someone is listed twice.", code: "duplicate_person"),
