@@ -5,6 +5,7 @@
 - **Does leaving the company end an exception?** The spec keeps exceptions "until they expire", so it doesn't, and one can be given to a contractor who was never on the roster. Such a member is listed with `on_roster: false`.
 - **Do transfers count toward the threshold?** We count them, and people who have an exception too. Otherwise a wrong roster would empty a group, unconfirmed, on the day that the handovers ran out.
 - **Should small removals add up over several nights?** Each roster is judged alone, unless removals are already held. So a group can shrink by its threshold every night.
+- **Does someone who changes jobs get a handover, if a rule's edit had already put them in a hold?** No. The edit is what cost them the rule, and without the hold they'd have been out before they moved.
 - **Can an exception keep someone out of a group?** The spec only has exceptions that support a membership, so no.
 
 ## Rules that must always hold
