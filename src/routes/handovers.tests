@@ -77,6 +77,34 @@ test "someone who moves back is a member by rule again" {
   })
 }
 
+test "a handover outlasts a rule's edit that's undone, whether or not it has to be confirmed" {
+  percent = each(0, 100)
+  confirms_transfer = each(true, false)
+  with_server(() => {
+    _ = put_group("crm", sales_rule, percent: percent)
+    _ = submit("ann:sales")
+    _ = submit("ann:legal")
+    if confirms_transfer { confirm_any_hold() }
+
+    wait(1h)
+    _ = put_group("crm", `{"name":"all"}`, percent: percent)
+    _ = put_group("crm", sales_rule, percent: percent)
+    confirm_any_hold()
+
+    wait(46h)
+    expect members_of("crm") == "ann"
+    expect support_of("crm", "ann").starts_with(`[{"kind":"handover","rules":["sales"]`)
+    wait(1h)
+    expect members_of("crm") == ""
+  })
+}
+
+fn confirm_any_hold() {
+  holds = reader().get("/holds")
+  if holds.int_at("holds.size") == 0 { return }
+  _ = admin().post("/groups/crm/holds/{holds.text_at("holds.0.hold")}/confirm", "")
+}
+
 test "a group with no handover period drops a transfer at once" {
   with_server(() => {
     _ = put_group("crm", sales_rule, handover_hours: 0)
