@@ -1,4 +1,62 @@
+import json
+import ./policy { Rule }
+
 // Returns any group at all, for the tests of what may be saved.
 pub fn forged(take policy: Policy, take standings: Map<Text, Standing>) -> Group {
   Group { policy, standings }
+}
+
+type Level = Int where 1 <= it <= 3
+type Days = Int where 0 <= it <= 3
+
+// The group has one rule for each of these levels.
+data Settings { levels: List<Level>, handover: Days, holds_removals: Bool }
+
+fn Settings.policy(self) -> Policy {
+  Policy {
+    rules: Set.of(@levels).map(n => Rule { name: "level{n}", min_level: n, max_level: n }),
+    handover_hours: 24 * @handover,
+    max_removal_percent: if @holds_removals { 0 } else { 100 },
+  }
+}
+
+fn ann_at(level: Level) -> Roster {
+  job = json.object().put("department", "sales").put("location", "oslo").put("level", level)
+  Map.of_pairs([("ann", json.decode<Job>(job.finish()))])
+}
+
+type Event = move_to(Level) | edit_policy(Settings) | confirm | next_day
+
+// This only knows what Ann was promised, and not how a group keeps track of it.
+test "a transfer is a member for the whole period, whatever happens to the rules" (
+  first: Settings,
+  events: List<Event>,
+) {
+  var settings = Settings { ..first, levels: [1] }, level: Level = 1
+  var roster = Roster(), group = Group.new(settings.policy())
+  var now = Moment.epoch(), promised_until = now
+  for at, event in [Event.move_to(1), :move_to(2)] + events {
+    previous = roster
+    match event {
+      :move_to(next) => {
+        match (settings.levels.has(level), settings.levels.has(next)) {
+          (true, false) => promised_until = max(promised_until, now + 24h * settings.handover)
+          (false, true) => promised_until = now  // She has moved back.
+          else => {}
+        }
+
+        level = next
+        roster = ann_at(level)
+      }
+      :edit_policy(edited) => settings = edited
+      :confirm => if group.standings.get("ann")?.hold() is some(hold) {
+        group = group.confirmed(hold, roster, now)
+      }
+      :next_day => now += 24h
+    }
+
+    review = Review { previous, roster, now, hold: "hold{at}" }
+    group = group.as_of(now).reviewed(settings.policy(), review)
+    if now < promised_until { expect group.standings.has("ann") }
+  }
 }
