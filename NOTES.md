@@ -6,6 +6,7 @@
 - **Do transfers count toward the threshold?** We count them, and people who have an exception too. Otherwise a wrong roster would empty a group, unconfirmed, on the day that the handovers ran out.
 - **Should small removals add up over several nights?** Each roster is judged alone, unless removals are already held. So a group can shrink by its threshold every night.
 - **Does someone who changes jobs get a handover, if a rule's edit had already put them in a hold?** No. The edit is what cost them the rule, and without the hold they'd have been out before they moved.
+- **Does a move earn a handover if another of the group's rules admits the new job?** No, since no access is lost. So if that rule is edited away the next day, they're out at once, where the edit first and the move second would have given them a handover. The alternative is to set one aside at every such move.
 - **Can an exception keep someone out of a group?** The spec only has exceptions that support a membership, so no.
 
 ## Rules that must always hold
@@ -23,7 +24,8 @@
 - Departments and locations have up to 200 characters, ignore case and surrounding spaces, and are shown in lower case.
 - A condition that's null, an empty list or misspelled is refused, and so are levels in the wrong order.
 - Any change of department, location or level is a change of job. Losing a rule because it was edited earns no handover, even if the person changes jobs while that removal is held.
-- A handover lasts up to a year. A second transfer, or an edit of the period, doesn't move its end. Leaving the company ends it, subject to the threshold.
+- A handover lasts up to a year. A second transfer, or an edit of the period, doesn't move its end. Leaving the company ends it, subject to the threshold, and so does a roster that brings them back under a rule.
+- An edit that admits someone who has a handover, or is waiting in a hold for one, sets it aside. It isn't shown and can't be ended meanwhile. If they lose the rule again, they get what's left of it, subject to the threshold.
 - A handover is counted from the roster that took the rule away, even if that removal was held. Confirming gives only what's left of it.
 - A hold never expires, and stays even if a later roster brings it under the threshold. A handover that had already begun still ends on time.
 - Nobody is added to an existing hold. Later removals get a new id, and an id with nobody left in it gets 404.

@@ -62,6 +62,8 @@ data Seat {
   is_held: Bool = false,
   hold: Text = "",
   handover_end: Int = 0,
+  aside_rules: List<Text> = [],  // of a handover that an edit interrupted
+  aside_end: Int = 0,
   exception_end: Int = 0,
 }
 
@@ -89,6 +91,12 @@ fn Settings.rules(self) -> List<Condition> {
 fn Seat.let_go(edit self, person: Employee, today: Int) {
   is_transfer = @has_rule and not person.has_left and person.desk != @admitted_at
   @handover_end = if is_transfer and today < @owed_until { @owed_until } else { 0 }
+  if not person.has_left and @handover_end < @aside_end {
+    @handover_end = @aside_end
+    @rules = @aside_rules
+  }
+
+  @aside_end = 0
   @has_rule = false
   @is_held = false
 }
@@ -118,6 +126,7 @@ fn Team.review(
   today: Int,
   threshold: Int,
   new_hold: Text?,
+  is_edit: Bool = false,
 ) -> Report {
   var report = Report { group: @name }, staying = 0, leaving = List<Int>()
   for who, person in staff {
@@ -130,6 +139,12 @@ fn Team.review(
         staying += 1
       } else if seat.exception_end <= today {
         report.joined.push("p{who}")
+      }
+
+      if is_edit and (seat.is_held or in_handover) {
+        if seat.is_held { seat.let_go(person, today) }
+        seat.aside_rules = seat.rules
+        seat.aside_end = seat.handover_end
       }
 
       seat.has_rule = true
@@ -224,7 +239,7 @@ fn Model.act(edit self, action: Action) {
       threshold = min(team.settings.threshold, settings.threshold)
       team.settings = settings
       report = json.decode<Report>(put_policy(team.name, settings).body)
-      expect report == team.review(@staff, @today, threshold, report.hold)
+      expect report == team.review(@staff, @today, threshold, report.hold, is_edit: true)
     }
     :confirm_hold_of(which, who) => @teams[Int(which)].confirm_hold_of(who, @staff, @today)
     :confirm_all => for edit team in @teams {

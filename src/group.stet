@@ -5,7 +5,15 @@ import ./policy { Percent, Policy, RuleNames }
 import ./staff { Job, Roster }
 
 // Why the roster has someone in a group. `rules` are those that admit them, or that last did.
-pub data Standing { rules: RuleNames, status: Status }
+pub data Standing {
+  rules: RuleNames,
+  status: Status,
+  // The handover that they had when an edit admitted them again. They go back to what's left of it
+  // if they lose that rule.
+  set_aside: Handover? = none,
+}
+
+pub data Handover { rules: RuleNames, until: Moment }
 
 pub type Status =
   | matched
@@ -68,7 +76,9 @@ pub fn Group.reviewed(self, policy: Policy, review: Review) -> Group {
     if standing.status is :matched {
       review.roster.get(person) is some(job) and standing.rules == policy.rules_admitting(job)
     } else {
-      @standings.get(person) is some(was) and was.rules == standing.rules
+      @standings.get(person) is some(was)
+        and (was.rules == standing.rules
+          or (standing.status is :handover(_) and was.set_aside?.rules == standing.rules))
     }
   }
 
@@ -88,13 +98,14 @@ pub fn Group.reviewed(self, policy: Policy, review: Review) -> Group {
     }
   }
 
-  // Unless it's held, losing the last rule ends a standing at once. Only a transfer gets a
-  // handover, and it's for exactly the group's period.
+  // Unless it's held, losing the last rule takes effect at once. Only a transfer earns a handover,
+  // and it's for exactly the group's period.
   spec handover_end = review.now + 1h * policy.handover_hours
   claim every person, was in @standings {
     if was.status is :matched and not policy.admits(review.roster.get(person)) and not is_too_many {
-      if review.is_transfer(person) and review.now < handover_end {
-        is_handed_over(was, result.standings.get(person), handover_end)
+      if review.roster.has(person) {
+        earned_until = if review.is_transfer(person) { handover_end } else { review.now }
+        is_released(was, result.standings.get(person), earned_until, review.now)
       } else {
         not result.standings.has(person)
       }
@@ -136,7 +147,31 @@ pub fn Group.reviewed(self, policy: Policy, review: Review) -> Group {
         and review.roster.get(person) is some(job)
         and review.previous.get(person) != job {
       result.standings.get(person) is some(standing)
-        and (standing.ends_at() is none or standing.ends_at() == handover_end)
+        and handover_end <= (standing.ends_at() else handover_end)
+    }
+  }
+
+  // Whoever was due a handover is still due all of it, unless they've left or a new job has brought
+  // them back under a rule. So no series of edits cuts one short.
+  claim every person, was in @standings {
+    if review.roster.get(person) is some(job)
+        and review.now < was.due_until(job, review.now)
+        and (was.status is :matched or not (review.is_transfer(person) and policy.admits(job))) {
+      result.standings.get(person) is some(standing)
+        and was.due_until(job, review.now) <= standing.due_until(job, review.now)
+    }
+  }
+
+  // Only an edit sets a handover aside, and it's the one that they were due.
+  claim every person, standing in result.standings {
+    if standing.set_aside is some(aside) {
+      @standings.get(person) is some(was)
+        and (was.set_aside == aside
+          or (not review.is_transfer(person)
+            and review.roster.get(person) is some(job)
+            and review.now < aside.until
+            and aside.until == was.due_until(job, review.now)
+            and aside.rules == was.rules))
     }
   }
 
@@ -167,36 +202,32 @@ pub fn Group.reviewed(self, policy: Policy, review: Review) -> Group {
   }
 
   var standings = Map<Text, Standing>()
-  for person, rules in matches { standings[person] = Standing { rules, status: :matched } }
+  for person, rules in matches {
+    set_aside = review.set_aside(person, @standings.get(person))
+    standings[person] = Standing { rules, status: :matched, set_aside }
+  }
+
   for person, standing in @standings {
     invariant every each, was in @standings {
       if not matches.has(each) {
-        standings.get(each)?.status
-          == if _rest.has(each) { none } else { review.unmatched(each, was.status, terms) }
+        standings.get(each)
+          == if _rest.has(each) { none } else { review.unmatched(each, was, terms) }
       }
     }
 
     if matches.has(person) { continue }
-    if review.unmatched(person, standing.status, terms) is some(status) {
-      standings[person] = Standing { rules: standing.rules, status }
-    }
+    if review.unmatched(person, standing, terms) is some(next) { standings[person] = next }
   }
 
   // The rest is proof. First, what became of each person.
   prove every person, rules in matches {
-    standings.get(person) == (Standing { rules, status: :matched })
+    set_aside = review.set_aside(person, @standings.get(person))
+    standings.get(person) == (Standing { rules, status: :matched, set_aside })
   }
 
   prove every person, _ in standings { matches.has(person) or @standings.has(person) }
   prove every person, was in @standings {
-    matches.has(person)
-      or standings.get(person)?.status == review.unmatched(person, was.status, terms)
-  }
-
-  prove every person, was in @standings {
-    if not matches.has(person) and standings.get(person) is some(standing) {
-      standing.rules == was.rules
-    }
+    matches.has(person) or standings.get(person) == review.unmatched(person, was, terms)
   }
 
   // `loses_over` counted the same people as the threshold does.
@@ -272,6 +303,24 @@ spec fn is_handed_over(was: Standing, standing: Standing?, end: Moment) -> Bool 
   standing is some(kept) and kept.rules == was.rules and kept.status == :handover(end)
 }
 
+// Whether someone on the roster who has lost their last rule is left with just the longer of two
+// handovers: the one that this earned, and any that was set aside.
+spec fn is_released(was: Standing, standing: Standing?, earned_until: Moment, now: Moment) -> Bool {
+  if was.set_aside is some(aside) and now < aside.until and earned_until < aside.until {
+    standing == (Standing { rules: aside.rules, status: :handover(aside.until) })
+  } else if now < earned_until {
+    standing == (Standing { rules: was.rules, status: :handover(earned_until) })
+  } else {
+    standing is none
+  }
+}
+
+// The end of the last handover that's running, waiting in a hold or set aside, or else `now`.
+spec fn Standing.due_until(self, job: Job, now: Moment) -> Moment {
+  waiting = if @status is :held(held) and held.old_job != job { held.handover_until } else { now }
+  max(max(@ends_at() else now, waiting), @set_aside?.until else now)
+}
+
 // Whether a rule admits them again, or they're back in the handover that they had.
 spec fn is_reprieve(was: Standing, standing: Standing) -> Bool {
   standing.status is :matched or (standing.status is :handover(until) and was.ends_at() == until)
@@ -326,20 +375,31 @@ fn is_leaving(person: Str, was: Standing, matches: Map<Text, RuleNames>, roster:
 // How one review treats the members whom no rule admits.
 data Terms { must_wait: Bool, handover_until: Moment }
 
-// Returns the new status of a member whom no rule admits, or none if they lose their standing.
-fn Review.unmatched(self, person: Str, status: Status, terms: Terms) -> Status? {
-  Terms { must_wait, handover_until } = terms
+// Returns the handover to set aside for someone whom a rule admits. If it's a new job that has
+// brought them back, then they've moved back or a roster has been corrected, which ends a handover.
+fn Review.set_aside(self, person: Str, standing: read Standing?) -> Handover? {
+  was = try standing
+  if was.status is :matched or @previous.get(person) != @roster.get(person) { return was.set_aside }
+  was.handover_due(@roster.get(person), @now)
+}
+
+// Returns what becomes of a member whom no rule admits, or none if they lose their standing.
+fn Review.unmatched(self, person: Str, was: Standing, terms: Terms) -> Standing? {
   (old_job, job) = (@previous.get(person), @roster.get(person))
-  match status {
-    // The rule changed and their job didn't, so a later move mustn't earn them a handover.
-    :matched if must_wait and job == old_job =>
-      :held(Held { hold: @hold, old_job, handover_until: @now })
-    :matched if must_wait => :held(Held { hold: @hold, old_job, handover_until })
-    :matched => handover_for(old_job, job, handover_until, @now)
-    :handover(until) | :held_handover(until, _) if job is not none => :handover(until)
-    :handover(until) if must_wait => :held_handover(until, @hold)
+  match was.status {
+    :matched => {
+      // If the rule changed and their job didn't, a later move mustn't earn them a handover.
+      handover_until = if job == old_job { @now } else { terms.handover_until }
+      held = Standing { ..was, status: :held(Held { hold: @hold, old_job, handover_until }) }
+      if terms.must_wait { held } else { held.released(job, @now) }
+    }
+    :handover(until) | :held_handover(until, _) if job is not none => Standing {
+      ..was,
+      status: :handover(until),
+    }
+    :handover(until) if terms.must_wait => Standing { ..was, status: :held_handover(until, @hold) }
     :handover(_) => none
-    :held(_) | :held_handover(_, _) => status
+    :held(_) | :held_handover(_, _) => was
   }
 }
 
@@ -356,14 +416,12 @@ pub fn Group.confirmed(self, hold: Str, roster: Roster, now: Moment) -> Group {
     @standings.has(person) and standing.hold() != hold
   }
 
-  // Those who have changed jobs get what's left of their handover, and the rest get nothing.
+  // Those on the roster get what's left of any handover, and the rest get nothing.
   claim every person, was in @standings {
     if was.hold() == hold {
-      if was.status is :held(held)
-          and roster.get(person) is some(job)
-          and held.old_job != job
-          and now < held.handover_until {
-        is_handed_over(was, result.standings.get(person), held.handover_until)
+      if was.status is :held(held) and roster.get(person) is some(job) {
+        earned_until = if held.old_job != job { held.handover_until } else { now }
+        is_released(was, result.standings.get(person), earned_until, now)
       } else {
         not result.standings.has(person)
       }
@@ -376,19 +434,32 @@ pub fn Group.confirmed(self, hold: Str, roster: Roster, now: Moment) -> Group {
   for person, standing in @standings {
     if standing.hold() != hold {
       standings[person] = standing
-    } else if standing.status is :held(held)
-        and handover_for(held.old_job, roster.get(person), held.handover_until, now)
-          is some(status) {
-      standings[person] = Standing { rules: standing.rules, status }
+    } else if standing.status is :held(_)
+        and standing.released(roster.get(person), now) is some(next) {
+      standings[person] = next
     }
   }
 
   Group { policy: @policy, standings }
 }
 
+// Returns what's left to someone once their removal takes effect.
+fn Standing.released(self, job: Job?, now: Moment) -> Standing? {
+  handover = try @handover_due(job, now)
+  Standing { rules: handover.rules, status: :handover(handover.until) }
+}
+
 // Only a change of job earns a handover. Leaving the company doesn't, and nor does a rule's edit.
-fn handover_for(old_job: Job?, job: Job?, until: Moment, now: Moment) -> Status? {
-  if job is not none and job != old_job and now < until { :handover(until) } else { none }
+fn Standing.handover_due(self, job: Job?, now: Moment) -> Handover? {
+  if job is none { return none }
+  until = match @status {
+    :handover(end) | :held_handover(end, _) => end
+    :held(held) if job != held.old_job => held.handover_until
+    :matched | :held(_) => now
+  }
+
+  if @set_aside is some(aside) and max(now, until) < aside.until { return aside }
+  if now < until { Handover { rules: @rules, until } } else { none }
 }
 
 // Returns the group without the handovers that have run out.

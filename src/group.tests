@@ -34,15 +34,19 @@ test "a transfer is a member for the whole period, whatever happens to the rules
 ) {
   var settings = Settings { ..first, levels: [1] }, level: Level = 1
   var roster = Roster(), group = Group.new(settings.policy())
-  var now = Moment.epoch(), promised_until = now
+  var now = Moment.epoch(), promised_until = now, moved_from = level
   for at, event in [Event.move_to(1), :move_to(2)] + events {
     previous = roster
     match event {
       :move_to(next) => {
-        match (settings.levels.has(level), settings.levels.has(next)) {
-          (true, false) => promised_until = max(promised_until, now + 24h * settings.handover)
-          (false, true) => promised_until = now  // She has moved back.
-          else => {}
+        (was_admitted, is_admitted) = (settings.levels.has(level), settings.levels.has(next))
+        is_held = group.standings.get("ann")?.hold() is not none
+        if was_admitted and not is_admitted {
+          promised_until = max(promised_until, now + 24h * settings.handover)
+          moved_from = level
+        } else if not was_admitted and (is_admitted or (is_held and next == moved_from)) {
+          // She's back under a rule, or the move was undone while it was held.
+          promised_until = now
         }
 
         level = next

@@ -77,6 +77,14 @@ test "someone who moves back is a member by rule again" {
   })
 }
 
+test "someone who has moved back has no handover to return to" {
+  with_server(() => {
+    transfer_ann()
+    _ = submit("ann:sales bo:sales")
+    expect put_group("crm", "").json_at("left") == `["ann","bo"]`
+  })
+}
+
 test "a handover outlasts a rule's edit that's undone, whether or not it has to be confirmed" {
   percent = each(0, 100)
   confirms_transfer = each(true, false)
