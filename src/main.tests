@@ -2,7 +2,7 @@
 import tasks
 import server/access_test { Customer }
 import server/request_search
-import server/scenarios
+import server/scenarios { checkpoint, kill, start }
 import ./scenes {
   admin, grant_for, members_of, nightly, put_group, reader, sales_rule, submit, with_server,
 }
@@ -70,4 +70,17 @@ fn set_up_company(name: Str) -> Customer {
 
 test "no sequence of requests breaks a rule or panics" (seed: request_search.Seed) {
   request_search.run(with_server, seed, set_up_company)
+}
+
+test "the server doesn't start if one token has two roles" {
+  (setting, role) =
+    each(("ROSTER_TOKENS", "admin"), ("READER_TOKENS", "admin"), ("READER_TOKENS", "nightly"))
+
+  with_server(() => {
+    kill()
+    since = checkpoint()
+    start(["{setting}=own:own-token-0123456789,copied:{role}-token-0123456789"])
+    expect since.exit_codes() == [2]
+    expect since.was_logged(setting) and not since.was_logged("token-0123456789")
+  })
 }
