@@ -18,11 +18,20 @@ pub type Admin = verbs.HasRole<Text, admin>
 pub type Tokens { admins: config.Tokens, submitters: config.Tokens, readers: config.Tokens }
 
 pub fn tokens_from_env() -> Tokens {
-  Tokens {
-    admins: config.tokens_from_env("ADMIN_TOKENS"),
-    submitters: optional_tokens("ROSTER_TOKENS"),
-    readers: optional_tokens("READER_TOKENS"),
+  admins = config.tokens_from_env("ADMIN_TOKENS")
+  submitters = optional_tokens("ROSTER_TOKENS")
+  readers = optional_tokens("READER_TOKENS")
+
+  // A token in two lists would give the higher role to whoever was meant to have the lower.
+  if submitters.overlaps(admins) {
+    fail settings.invalid("ROSTER_TOKENS", "one of its tokens also has a higher role")
   }
+
+  if readers.overlaps(admins) or readers.overlaps(submitters) {
+    fail settings.invalid("READER_TOKENS", "one of its tokens also has a higher role")
+  }
+
+  Tokens { admins, submitters, readers }
 }
 
 inline fn optional_tokens(setting: Literal) -> config.Tokens {
