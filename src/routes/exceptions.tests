@@ -76,3 +76,12 @@ test "an exception needs an administrator, a group, a reason and a time to come"
     expect members_of("crm") == "o'neil@example.com"
   })
 }
+
+test "an expiry that falls after the year 9999 in UTC is refused" {
+  with_group(() => {
+    body = `{"reason":"audit","until":"9999-12-31T23:59:59-05:00"}`
+    reply = admin().put("/groups/crm/exceptions/ann", body)
+    expect reply.status() == 400 and reply.text_at("field") == "until"
+    expect members_of("crm") == ""
+  })
+}
