@@ -1,3 +1,4 @@
+import time
 import server/scenarios { move_clock, wait }
 import /src/scenes {
   admin, grant_for, members_of, nightly, put_group, reader, sales_rule, submit, with_server,
@@ -83,5 +84,22 @@ test "an expiry that falls after the year 9999 in UTC is refused" {
     reply = admin().put("/groups/crm/exceptions/ann", body)
     expect reply.status() == 400 and reply.text_at("field") == "until"
     expect members_of("crm") == ""
+  })
+}
+
+type Hour = Int where 0 <= it <= 23
+
+test "an expiry is accepted exactly if it can be shown in RFC 3339" (hour: Hour, offset: Hour) {
+  until = "{each(2030, 9999)}-12-31T{hour.zero_pad(2)}:00:00{each("+", "-")}{offset.zero_pad(2)}:00"
+  with_group(() => {
+    body = json.object().put("reason", "audit").put("until", until).finish()
+    is_accepted = admin().put("/groups/crm/exceptions/ann", body).status() == 201
+    shown = if is_accepted {
+      some(reader().get("/groups/crm/members/ann").text_at("supports.0.until"))
+    } else {
+      none
+    }
+
+    expect shown == time.parse(until).map(it => time.format(it))
   })
 }
