@@ -30,4 +30,5 @@
 - A hold never expires, and stays even if a later roster brings it under the threshold. A handover that had already begun still ends on time.
 - Nobody is added to an existing hold. Later removals get a new id, and an id with nobody left in it gets 404.
 - An edit that changes both the rules and the threshold is judged by the lower threshold.
+- An exception has to expire in the future, and before the year 10000 in UTC.
 - Someone who has an exception isn't reported as joining or leaving, since they're a member either way.

@@ -1,6 +1,7 @@
 // Manual exceptions, which put someone in a group until a set time, whatever the roster says.
 import error
 import json { Json }
+import time
 import server/http { Request, Response }
 import server/jobs
 import server/saved_state { Tx }
@@ -18,7 +19,9 @@ pub fn add_routes(edit router: http.Router<Text>) {
   })
 }
 
-data Grant is Json { reason: Reason, until: Moment }
+// Replies give times in UTC, and RFC 3339 has no way to write a later year.
+type Expiry = Moment where it.ms() <= time.max_millis, "must be before the year 10000 in UTC"
+data Grant is Json { reason: Reason, until: Expiry }
 
 fn grant(by: Admin, request: Request, name: Name, person: Name, wanted: Grant) -> Response {
   database.write(request, by.caller, (state, tx) => {
