@@ -67,7 +67,13 @@ data Seat {
   exception_end: Int = 0,
 }
 
-data Team { name: Text, settings: Settings, seats: List<Seat> = List.filled(4, Seat {}) }
+data Team {
+  name: Text,
+  settings: Settings,
+  seats: List<Seat> = List.filled(4, Seat {}),
+  used_holds: Set<Text> = Set(),
+}
+
 data Model { began: Moment, staff: List<Employee>, teams: List<Team>, today: Int = 0 }
 
 fn Employee.make(edit self, move: Move) {
@@ -128,6 +134,8 @@ fn Team.review(
   new_hold: Text?,
   is_edit: Bool = false,
 ) -> Report {
+  if new_hold is some(hold) { expect @used_holds.add(hold) }
+
   var report = Report { group: @name }, staying = 0, leaving = List<Int>()
   for who, person in staff {
     rules = @settings.rules().filter(rule => not person.has_left and person.desk.meets(rule))

@@ -78,6 +78,16 @@ test "a hold that was undone can't confirm a later one" {
   })
 }
 
+test "an edit's hold that was undone can't confirm a later edit's" {
+  with_group(() => {
+    stale = put_group("crm", "", percent: 25).text_at("hold")
+    _ = put_group("crm", sales_rule, percent: 25)
+    _ = put_group("crm", "", percent: 25)
+    expect confirm_as_admin(stale).status() == 404
+    expect members_of("crm") == "ann bo cy di"
+  })
+}
+
 test "a mass transfer doesn't empty the group when its handovers would have ended" {
   with_group(() => {
     hold = hold_by("ann:sails bo:sails cy:sails di:sails")
