@@ -1,5 +1,7 @@
-import server/scenarios { anonymous }
-import /src/scenes { members_of, put_group, reader, sales_rule, submit, support_of, with_server }
+import server/scenarios { anonymous, set_disk_fault, wait }
+import /src/scenes {
+  grant_for, members_of, put_group, reader, sales_rule, submit, support_of, with_server,
+}
 
 with scenarios
 
@@ -40,6 +42,29 @@ test "nothing is shown without a token" {
       "/groups", "/groups/g", "/groups/g/members", "/groups/g/members/p", "/people/p", "/holds",
     ] {
       expect anonymous().get(path).status() == 401
+    }
+  })
+}
+
+test "every read ends a support on time, even if the job that clears it can't save" {
+  with_server(() => {
+    _ = put_group("crm", sales_rule, handover_hours: 1, percent: 50)
+    _ = submit("ann:sales bo:sales")
+    _ = submit("ann:legal bo:sales")
+    _ = put_group("crm", sales_rule, handover_hours: 1, percent: 0)
+    _ = submit("bo:sales")  // Ann's handover is held.
+    _ = grant_for(1h, "crm", "cy")
+    set_disk_fault(:error)
+
+    for (pause, is_running) in [(59m, true), (1m, false)] {
+      wait(pause)
+      expect members_of("crm") == if is_running { "ann bo cy" } else { "bo" }
+      expect reader().get("/holds").int_at("holds.size") == if is_running { 1 } else { 0 }
+      for path in [
+        "/groups/crm/members/ann", "/groups/crm/members/cy", "/people/ann", "/people/cy",
+      ] {
+        expect reader().get(path).status() == if is_running { 200 } else { 404 }
+      }
     }
   })
 }
