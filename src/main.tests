@@ -84,3 +84,24 @@ test "the server doesn't start if one token has two roles" {
     expect since.was_logged(setting) and not since.was_logged("token-0123456789")
   })
 }
+
+// This covers routes that are added later too.
+test "a reader can't write, and the nightly job can only submit a roster" {
+  set_time_limit(120s)
+  access_test.run(with_server, set_up_roles, [
+    :shared("/*"),
+    // Any other roster undoes what these act on, so their own tests check their roles.
+    :untested("DELETE /groups/:name/handovers/:person"),
+    :untested("POST /groups/:name/holds/:hold/confirm"),
+  ])
+}
+
+fn set_up_roles(name: Str) -> Customer {
+  Customer {
+    ..set_up_company(name),
+    refused: [
+      (reader(), "POST PUT PATCH DELETE /*"),
+      (nightly(), "POST PUT PATCH DELETE /* except /roster"),
+    ],
+  }
+}
