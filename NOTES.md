@@ -5,7 +5,7 @@
 - **Does leaving the company end an exception?** The spec keeps exceptions "until they expire", so it doesn't, and one can be given to a contractor who was never on the roster. Such a member is listed with `on_roster: false`.
 - **Do transfers count toward the threshold?** We count them, and people who have an exception too. Otherwise a wrong roster would empty a group, unconfirmed, on the day that the handovers ran out.
 - **Should small removals add up over several nights?** Each roster is judged alone, unless removals are already held. So a group can shrink by its threshold every night.
-- **Does someone who changes jobs get a handover, if a rule's edit had already put them in a hold?** No. The edit is what cost them the rule, and without the hold they'd have been out before they moved.
+- **Does someone who changes jobs get a handover, if a rule's edit had already put them in a hold?** No. The edit is what cost them the rule, and without the hold they'd have been out before they moved. A hold that the first release saved doesn't record its cause, so there they still get what's left of one.
 - **Does a move earn a handover if another of the group's rules admits the new job?** No, since no access is lost. So if that rule is edited away the next day, they're out at once, where the edit first and the move second would have given them a handover. The alternative is to set one aside at every such move.
 - **Can an exception keep someone out of a group?** The spec only has exceptions that support a membership, so no.
 
@@ -19,9 +19,9 @@
 7. Only an administrator changes a group's rules or its exceptions.
 
 ## Other rules
-- A roster lists everyone, so whoever it omits has left the company. The last one to arrive wins. One bad or repeated entry refuses all of it.
+- A roster lists everyone, so whoever it omits has left the company. The last one to be saved wins, and two that overlap may be saved in either order. One bad or repeated entry refuses all of it.
 - The ids of people, groups and rules are compared exactly. Each is 1 to 100 ASCII letters, digits or `._-@+'`, and doesn't begin with a dot.
-- Departments and locations have up to 200 characters, ignore case and surrounding spaces, and are shown in lower case.
+- Departments and locations ignore case and surrounding spaces. They're kept and shown with their case folded, so "Straße" is "strasse", and may have 200 characters in that form.
 - A condition that's null, an empty list or misspelled is refused, and so are levels in the wrong order.
 - Any change of department, location or level is a change of job. Losing a rule because it was edited earns no handover, even if the person changes jobs while that removal is held.
 - A handover lasts up to a year. A second transfer, or an edit of the period, doesn't move its end. Leaving the company ends it, subject to the threshold, and so does a roster that brings them back under a rule.
