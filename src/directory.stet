@@ -213,7 +213,7 @@ fn save(edit state: State, name: Str, before: Group, take after: Group, now: Mom
 
 fn changes_to(state: State, name: Str, before: Group, after: Group, now: Moment) -> Changes {
   var changes = Changes { group: name }
-  for person in changed_people(before, after) {
+  for person in group.changed_people(before, after) {
     match (before.standings.get(person)?.status, after.standings.get(person)?.status) {
       (none, _) | (_, none) if state.has_exception(name, person, now) => {}  // They're in anyway.
       (none, _) => changes.joined.push(person)
@@ -230,20 +230,6 @@ fn changes_to(state: State, name: Str, before: Group, after: Group, now: Moment)
   }
 
   changes
-}
-
-fn changed_people(before: Group, after: Group) -> List<Text> {
-  var people = List<Text>()
-  for person, standing in before.standings {
-    if after.standings.get(person) != standing { people.push(person) }
-  }
-
-  for person, _ in after.standings {
-    if not before.standings.has(person) { people.push(person) }
-  }
-
-  people.sort()
-  people
 }
 
 // The rest is terms for the claims above.

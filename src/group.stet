@@ -505,3 +505,22 @@ pub fn Group.end_handover(edit self, person: Str) -> Bool {
   @standings.swap_remove(person)
   true
 }
+
+// Returns those whose standing differs, in order. A group that doesn't exist has nobody in it.
+pub fn changed_people(before: read Group?, after: read Group?) -> List<Text> {
+  var people = List<Text>()
+  if before is some(earlier) {
+    for person, standing in earlier.standings {
+      if after?.standings.get(person) != standing { people.push(person) }
+    }
+  }
+
+  if after is some(later) {
+    for person, _ in later.standings {
+      if before?.standings.get(person) is none { people.push(person) }
+    }
+  }
+
+  people.sort()
+  people
+}

@@ -6,10 +6,12 @@ import system
 import server/config
 import server/http
 import server/saved_state
+import server/saved_state_disk
 import ./access
 import ./routes/exceptions
 import ./routes/groups
 import ./routes/handovers
+import ./routes/history
 import ./routes/holds
 import ./routes/members
 import ./routes/roster
@@ -22,6 +24,7 @@ fn add_routes(edit router: http.Router<Text>) {
   handovers.add_routes(edit router)
   holds.add_routes(edit router)
   exceptions.add_routes(edit router)
+  history.add_routes(edit router)
   router.health("/healthz", () => true)
 }
 
@@ -37,7 +40,7 @@ pub fn main() {
 
   // Check the settings first, since opening the data may upgrade it, and that can't be undone.
   http_config.validate(host)
-  with saved_state.Store = database.open(store_options) {
+  with saved_state.Store = saved_state_disk.open(database, store_options) {
     cores.each(config.core_count(port), _ => {
       http.serve(
         host,

@@ -1,6 +1,7 @@
 // Helpers for the tests that run the real server on a simulated network, disk and clock.
 import json
 import server/scenarios { Reply, TestClient, as_user }
+import ./history { Entry }
 import ./main
 
 pub fn with_server(scene: fn()) {
@@ -64,4 +65,15 @@ pub fn support_of(group: Str, person: Str) -> Text {
 pub fn grant_for(period: Duration, group: Str, person: Str) -> Reply {
   body = json.object().put("reason", "audit").put("until", Clock.now() + period).finish()
   admin().put("/groups/{group}/exceptions/{person}", body)
+}
+
+pub fn entries(query: Str = "") -> List<Entry> {
+  json.decode<List<Entry>>(reader().get("/history?{query}").json_at("entries"))
+}
+
+// Returns a line for each entry, such as "1 crm ann joined roster nightly".
+pub fn history_lines(query: Str = "") -> List<Text> {
+  entries(query).map(it => {
+    "{it.seq} {it.group} {it.person} {it.change.name} {it.cause.name} {it.by else "-"}"
+  })
 }

@@ -3,7 +3,8 @@ import server/saved_state { Tx }
 import server/store
 import ./access
 import ./group { Group, Review, Standing }
-import ./membership { Exception }
+import ./history { History }
+import ./membership { Exception, Support }
 import ./policy { Policy }
 import ./staff { Job }
 
@@ -15,6 +16,7 @@ pub type State {
   // By group and person.
   pub exceptions: store.Table<(Text, Text), Exception, store.InMemory, ExceptionIndexes> =
     store.Table(),
+  pub history: History = History.new(),
 }
 
 pub State is store.Tables
@@ -37,6 +39,13 @@ pub fn State.has_exception(self, group: Str, person: Str, now: Moment) -> Bool {
   @exceptions.get((group, person)) is some(exception) and exception.is_live(now)
 }
 
+// What the member list shows for a person. It's empty if they aren't a member, or there's no such
+// group.
+pub fn State.supports_of(self, name: Str, person: Str, now: Moment) -> List<Support> {
+  standing = @groups.read(name, group => copy group.standings.get(person)) else return []
+  membership.supports(standing, @exceptions.get((name, person)), now)
+}
+
 // Whether every saved group agrees with the saved roster.
 pub spec fn State.is_settled(self) -> Bool {
   every name: Text {
@@ -54,7 +63,7 @@ pub State is saved_state.Stored {
   // This runs after every change, whichever route or job made it. If a rule is broken, nothing is
   // saved.
   fn rules(before: State, after: State, edit tx: Tx) {
-    State { people, groups, exceptions } = after
+    State { people, groups, exceptions, history: _ } = after
 
     tx.guard_rule(
       "a reader never changes the roster",

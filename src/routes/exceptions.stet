@@ -8,6 +8,7 @@ import server/saved_state { Tx }
 import server/verbs { Verbs }
 import /src/access { Admin }
 import /src/membership { Exception, Reason }
+import /src/recording
 import /src/staff { Name }
 import /src/state { State, database }
 
@@ -24,7 +25,7 @@ type Expiry = Moment where it.ms() <= time.max_millis, "must be before the year 
 data Grant is Json { reason: Reason, until: Expiry }
 
 fn grant(by: Admin, request: Request, name: Name, person: Name, wanted: Grant) -> Response {
-  database.write(request, by.caller, (state, tx) => {
+  recording.write(request, by.caller, :grant, (state, tx) => {
     if not state.groups.has(name) { fail error.not_found() }
     if wanted.until <= tx.now {
       fail error.with_field(
@@ -41,7 +42,7 @@ fn grant(by: Admin, request: Request, name: Name, person: Name, wanted: Grant) -
 }
 
 fn revoke(by: Admin, request: Request, name: Name, person: Name) -> Response {
-  database.write(request, by.caller, (state, tx) => {
+  recording.write(request, by.caller, :revoke, (state, tx) => {
     if not state.has_exception(name, person, tx.now) { fail error.not_found() }
     state.exceptions.remove((name, person))
     http.empty(204)

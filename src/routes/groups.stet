@@ -6,6 +6,7 @@ import server/verbs { Verbs }
 import /src/access { Admin, Reader }
 import /src/directory
 import /src/policy { BadRule, Policy }
+import /src/recording
 import /src/staff { Name }
 import /src/state { database }
 import ./limits
@@ -44,14 +45,14 @@ fn refusal(bad: BadRule) -> error.Error {
 
 fn define(by: Admin, request: Request, name: Name, policy: Policy) -> Response {
   policy.validate() catch bad { fail refusal(bad) }
-  database.write(request, by.caller, (state, tx) => {
+  recording.write(request, by.caller, :edit, (state, tx) => {
     status: u16 = if state.groups.has(name) { 200 } else { 201 }
     http.json_of(status, directory.define_group(edit state, edit tx, name, policy))
   })
 }
 
 fn delete(by: Admin, request: Request, name: Name) -> Response {
-  database.write(request, by.caller, (state, tx) => {
+  recording.write(request, by.caller, :edit, (state, tx) => {
     // Deleting a group with members would be a way around its threshold.
     group = error.found(directory.find_group(state, name, tx.now))
     has_exceptions = state.exceptions.all().under(name).values().any(it => it.is_live(tx.now))

@@ -6,6 +6,7 @@ import server/saved_state { Tx }
 import server/verbs { Verbs }
 import /src/access { Admin }
 import /src/directory
+import /src/recording
 import /src/staff { Name }
 import /src/state { State, database }
 import ./limits
@@ -19,7 +20,7 @@ pub fn add_routes(edit router: http.Router<Text>) {
 
 // This takes back access that a wrong roster gave, since its correction looks like a transfer.
 fn end_early(by: Admin, request: Request, name: Name, person: Name) -> Response {
-  database.write(request, by.caller, (state, tx) => {
+  recording.write(request, by.caller, :end_handover, (state, tx) => {
     var group = error.found(directory.find_group(state, name, tx.now))
     if not group.end_handover(person) { fail error.not_found() }
     state.groups.put(name, group)

@@ -7,6 +7,7 @@ import server/verbs { Verbs }
 import /src/access { Admin, Reader }
 import /src/directory
 import /src/group { Group }
+import /src/recording
 import /src/staff { Name }
 import /src/state { database }
 import ./limits
@@ -44,7 +45,7 @@ fn holds_in(name: Str, group: Group, now: Moment) -> List<HoldView> {
 }
 
 fn confirm(by: Admin, request: Request, name: Name, hold: Str) -> Response {
-  database.write(request, by.caller, (state, tx) => {
+  recording.write(request, by.caller, :confirm, (state, tx) => {
     http.json_of(200, error.found(directory.confirm_hold(edit state, name, hold, tx.now)))
   })
 }

@@ -15,15 +15,10 @@ pub fn add_routes(edit router: http.Router<Text>) {
   router.read("GET /people/:person", show_person)
 }
 
-fn supports_of(state: State, name: Str, person: Str, now: Moment) -> List<Support> {
-  standing = error.found(state.groups.read(name, group => copy group.standings.get(person)))
-  membership.supports(standing, state.exceptions.get((name, person)), now)
-}
-
 data Member is Json { person: Text, on_roster: Bool, supports: List<Support> }
 
 fn find_member(state: State, name: Str, person: Str, now: Moment) -> Member? {
-  supports = supports_of(state, name, person, now)
+  supports = state.supports_of(name, person, now)
   if supports.is_empty() { return none }
   Member { person, on_roster: state.people.has(person), supports }
 }
@@ -56,7 +51,7 @@ fn show_person(_: Reader, request: Request, person: Name) -> Person {
   database.read(request, state => {
     var memberships = List<Membership>()
     for name in state.groups.all().keys() {
-      supports = supports_of(state, name, person, now)
+      supports = state.supports_of(name, person, now)
       if not supports.is_empty() { memberships.push(Membership { group: name, supports }) }
     }
 

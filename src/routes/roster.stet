@@ -5,6 +5,7 @@ import server/http { Request, Response }
 import server/verbs { Verbs }
 import /src/access { Submitter }
 import /src/directory
+import /src/recording
 import /src/staff { Job, Label, Name, Roster }
 import /src/state { database }
 import ./limits
@@ -59,7 +60,7 @@ fn Submission.roster(self) -> Roster {
 
 fn replace_roster(by: Submitter, request: Request, submission: Submission) -> Response {
   roster = request.compute(() => submission.roster())
-  database.write(request, by.caller, (state, tx) => {
+  recording.write(request, by.caller, :roster, (state, tx) => {
     http.json_of(200, directory.submit_roster(edit state, edit tx, roster))
   })
 }
