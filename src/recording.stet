@@ -1,31 +1,71 @@
 // Every change to the stored data goes through here, and is saved together with its entries in the
 // history. Those come from comparing the tables before and after, so a route can't leave one out.
+import tasks
 import server/http { Request, Response }
+import server/rules
 import server/saved_state
 import ./group { Group }
 import ./history { Cause, Event }
-import ./state { State, database }
+import ./state { Expiry, State, database }
 
-// Makes a route's change, as `database.write` does.
+// Makes a route's change as `database.write` does, after any expiries that came before it.
 pub inline fn write(
   request: Request,
   caller: http.SignedIn<Text>,
   cause: Cause,
   change: saved_state.Edit<State, Response>,
 ) -> Response {
+  catch_up()
   database.write(request, caller, (state, tx) => {
+    expire(edit state, tx.now)  // More may have come due meanwhile.
     before = copy state
     response = change(edit state, edit tx)
-    record_since(edit state, before, Event { at: tx.now, cause, by: tx.user_id })
+    record_since(edit state, before, Event { at: tx.now, cause, by: tx.user_id }, tx.now)
     response
   })
 }
 
-fn record_since(edit state: State, before: State, event: Event) {
+// Saves every expiry that's due. There may be too many for one change, as after a long stop.
+pub fn catch_up() {
+  began = Clock.now()
+  while database.state().first_expiry(min(began, Clock.now())) is not none {
+    was_due = database.change(rules.no_caller(), (state, tx) => {
+      if state.first_expiry(tx.now) is none { return false }
+      expire(edit state, tx.now, enough: 10_000)
+      true
+    })
+
+    // A change's time is in whole milliseconds, and an `until` may not be.
+    if not was_due { _ = tasks.sleep(1ms) }
+  }
+}
+
+// Clears what has run out and records it, in order. Clearing it makes that final, even if the clock
+// is set back. It stops after the expiry `last`, or once it has added `enough` entries.
+pub fn expire(edit state: State, now: Moment, last: Expiry? = none, enough: Int? = none) {
+  claim state.lost_only_expired(old state, now)
+  claim if (old state).is_settled() { state.is_settled() }
+
+  first_seq = state.history.last_seq
+  loop {
+    invariant state.lost_only_expired(old state, now)
+    invariant if (old state).is_settled() { state.is_settled() }
+
+    expiry = state.first_expiry(now) else return
+    if last is some(wanted) and wanted < expiry { return }
+    if enough is some(count) and state.history.last_seq - first_seq >= count { return }
+    before = copy state
+    state.clear(expiry, now)
+    record_since(edit state, before, Event { at: expiry.at, cause: :expiry }, expiry.at - 1us)
+  }
+}
+
+// Records how the members at the event differ from those that `before` had at the time `since`.
+fn record_since(edit state: State, before: State, event: Event, since: Moment) {
   touched = touched_people(before, state)
   groups = touched.keys().sorted().map(name => {
     effects = touched[name].filter_map(person => {
-      was = before.supports_of(name, person, event.at)
+      was = before.supports_of(name, person, since)
       history.effect_on(person, was, state.supports_of(name, person, event.at))
     })
 

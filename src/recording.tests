@@ -1,7 +1,8 @@
 import json
-import server/scenarios { move_clock }
+import server/scenarios { kill, move_clock, set_disk_fault, start, wait }
 import ./scenes {
-  admin, entries, grant_for, history_lines, put_group, reader, sales_rule, submit, with_server,
+  admin, entries, grant_for, history_lines, put_group, reader, sales_rule, submit, support_of,
+  with_server,
 }
 
 with scenarios
@@ -68,5 +69,151 @@ test "`at` doesn't decrease when the clock is set back" {
     move_clock(-5h)
     _ = grant_for(24h, "crm", "cy")
     expect entries()[2].at == entries()[1].at
+  })
+}
+
+fn stop_for(period: Duration) {
+  kill()
+  wait(period)
+  start([])
+}
+
+fn grant_until(until: Moment, group: Str, person: Str) {
+  body = json.object().put("reason", "audit").put("until", until).finish()
+  expect admin().put("/groups/{group}/exceptions/{person}", body).status() < 300
+}
+
+// Bo moves to Legal. Returns the end of his handover.
+fn move_bo() -> Moment {
+  _ = submit("ann:sales bo:legal")
+  json.decode<Moment>(reader().get("/groups/crm/members/bo").json_at("supports.0.until"))
+}
+
+test "a group's whole life is recorded, and outlasts it" {
+  with_server(() => {
+    set_up()
+    until = move_bo()
+    handover = support_of("crm", "bo")
+    stop_for(100h)
+    expect reader().get("/history").json_at("entries.3")
+      == `{"seq":4,"at":`
+        + json.encode(until)
+        + `,"group":"crm","person":"bo","change":"left","supports":[],"cause":"expiry"}`
+    expect supports_in(3) == handover
+
+    hold = submit("").text_at("groups.0.hold")
+    expect supports_in(5) == `[{"kind":"rule","rules":["sellers"],"hold":"` + hold + `"}]`
+    _ = admin().post("/groups/crm/holds/{hold}/confirm", "")
+
+    now = Clock.now()
+    for period in [1h, 2h, 2h] { grant_until(now + period, "crm", "cy") }
+    wait(90m)
+    _ = admin().delete("/groups/crm/exceptions/cy")
+    expect admin().delete("/groups/crm").status() == 204
+    wait(24h)
+
+    expect history_lines("after=2") == [
+      "3 crm bo changed roster nightly",
+      "4 crm bo left expiry -",
+      "5 crm ann changed roster nightly",
+      "6 crm ann left confirm admin",
+      "7 crm cy joined grant admin",
+      "8 crm cy changed grant admin",
+      "9 crm cy left revoke admin",
+    ]
+
+    expect entries("person=bo&limit=2").map(it => it.seq) == [2, 3]
+    expect entries("person=bo&limit=2&after=3").map(it => it.seq) == [4]
+    expect entries("person=bo&limit=2&after=4").is_empty()
+  })
+}
+
+test "an exception that runs out leaves a rule's support" {
+  with_server(() => {
+    set_up()
+    _ = grant_for(1h, "crm", "ann")
+    wait(1h)
+    expect history_lines("after=3") == ["4 crm ann changed expiry -"]
+    expect supports_in(4) == supports_in(1)
+  })
+}
+
+test "nothing is recorded when a handover that's set aside runs out" {
+  with_server(() => {
+    set_up()
+    _ = move_bo()
+    _ = put_group("crm", `{"name":"sellers","departments":["Sales","Legal"]}`)
+    wait(100h)
+    expect history_lines("after=3") == ["4 crm bo changed edit admin"]
+    expect supports_in(4) == supports_in(1)
+  })
+}
+
+test "expiries go by time, group and person, with one entry for each membership" {
+  is_stopped = each(false, true)
+  with_server(() => {
+    _ = put_group("crm-2", sellers, handover_hours: 72)
+    _ = put_group("ads", "")
+    set_up()
+    until = move_bo()
+    grant_until(until + 1ms, "ads", "al")
+    for (group, person) in [("crm", "cy"), ("crm", "bo"), ("crm", "al"), ("ads", "di")] {
+      grant_until(until, group, person)
+    }
+
+    grant_until(until - 1ms, "crm-2", "bo")
+    if is_stopped { stop_for(100h) } else { wait(100h) }
+    expect history_lines("after=12") == [
+      "13 crm-2 bo changed expiry -",
+      "14 ads di left expiry -",
+      "15 crm al left expiry -",
+      "16 crm bo left expiry -",
+      "17 crm cy left expiry -",
+      "18 crm-2 bo left expiry -",
+      "19 ads al left expiry -",
+    ]
+    expect entries("after=12").map(it => (it.at - until).ms()) == [-1, 0, 0, 0, 0, 0, 1]
+  })
+}
+
+// The jobs take a while to notice that the clock has moved.
+test "a read or a write records an expiry before the job does, and that's final" {
+  is_read_first = each(false, true)
+  with_server(() => {
+    set_up()
+    _ = move_bo()
+    move_clock(72h)
+    if is_read_first { expect entries().size == 4 }
+    _ = grant_for(1h, "crm", "bo")
+    move_clock(-2h)
+    expect history_lines("after=3") == ["4 crm bo left expiry -", "5 crm bo joined grant admin"]
+    expect support_of("crm", "bo") == supports_in(5)
+  })
+}
+
+test "an expiry that falls within a millisecond is read from that moment, with its exact time" {
+  with_server(() => {
+    set_up()
+    second = Moment.from_seconds(Clock.now().seconds() + 2)
+    grant_until(second + 700us, "crm", "cy")
+    grant_until(second + 300us, "crm", "di")
+    wait(second + 700us - Clock.now())
+    expect entries("after=4").map(it => (copy it.person, it.at - second))
+      == [("di", 300us), ("cy", 700us)]
+  })
+}
+
+test "the history isn't shown without an expiry that can't be saved" {
+  with_server(() => {
+    set_up()
+    _ = grant_for(1h, "crm", "cy")
+    set_disk_fault(:error)
+    expect entries().size == 3
+    wait(1h)
+    expect reader().get("/history").status() == 503
+
+    set_disk_fault(:ok)
+    stop_for(1m)
+    expect history_lines("after=3") == ["4 crm cy left expiry -"]
   })
 }

@@ -46,6 +46,63 @@ pub fn State.supports_of(self, name: Str, person: Str, now: Moment) -> List<Supp
   membership.supports(standing, @exceptions.get((name, person)), now)
 }
 
+// A time at which some of a group's handovers or exceptions run out.
+pub data Expiry { at: Moment, group: Text }
+pub Expiry is Ordered
+
+// Returns the first that's due and hasn't been cleared.
+pub fn State.first_expiry(self, now: Moment) -> Expiry? {
+  var due = List<Expiry>()
+  for row in @groups.all_by(it => it.expiry.index).through(now).limit(1) {
+    at = row.read(group => group.next_expiry()) else panic("a group that's due has a handover")
+    due.push(Expiry { at, group: row.key() })
+  }
+
+  for row in @exceptions.all_by(it => it.expiry.index).through(now).limit(1) {
+    due.push(Expiry { at: row.value().until, group: row.key().0 })
+  }
+
+  due.min()
+}
+
+pub fn State.clear(edit self, expiry: Expiry, now: Moment) {
+  require expiry.at <= now
+  claim @lost_only_expired(old self, now)
+  claim if (old self).is_settled() { @is_settled() }
+
+  Expiry { at, group: name } = expiry
+  for key in @exceptions.all_with_key(it => it.expiry.index, at).under(name).keys() {
+    @exceptions.remove(key)
+  }
+
+  if @groups.all_with_key(it => it.expiry.index, at).from(name).through(name).count() > 0 {
+    saved = @groups.get(name) else panic("a group that's due is there")
+    cleared = saved.as_of(at)
+    proof clearing_hides_no_removal(saved, cleared, at, now)
+    @groups.put(name, cleared)
+  }
+}
+
+// Whether the groups are those that `earlier` had, but for handovers that have run out.
+pub spec fn State.lost_only_expired(self, earlier: State, now: Moment) -> Bool {
+  every name: Text {
+    if earlier.groups.row(name) is some(was) {
+      @groups.row(name) is some(group) and stands_in_for(group, was, now)
+    }
+  }
+}
+
+// Whether `group` has all of the members that `was` has, and a change that's within its threshold
+// is within that of `was`.
+pub spec fn stands_in_for(group: Group, was: Group, now: Moment) -> Bool {
+  (every person, standing in was.standings {
+    if standing.is_live(now) { group.standings.get(person) == standing }
+  })
+    and every next: Group {
+      if skips_no_hold(group, next, now) { skips_no_hold(was, next, now) }
+    }
+}
+
 // Whether every saved group agrees with the saved roster.
 pub spec fn State.is_settled(self) -> Bool {
   every name: Text {

@@ -10,19 +10,24 @@ import /src/access { Admin }
 import /src/membership { Exception, Reason }
 import /src/recording
 import /src/staff { Name }
-import /src/state { State, database }
+import /src/state { Expiry, State, database }
+import ./limits
 
 pub fn add_routes(edit router: http.Router<Text>) {
-  router.write("PUT /groups/:name/exceptions/:person", grant)
-  router.write("DELETE /groups/:name/exceptions/:person", revoke)
+  // Like any write, these may have to record a large group's expiries first.
+  router.with(limits.bulk, bulk => {
+    bulk.write("PUT /groups/:name/exceptions/:person", grant)
+    bulk.write("DELETE /groups/:name/exceptions/:person", revoke)
+  })
+
   router.background(() => {
     jobs.when_due(database, s => s.exceptions.times(it => it.expiry), clear_expired)
   })
 }
 
 // Replies give times in UTC, and RFC 3339 has no way to write a later year.
-type Expiry = Moment where it.ms() <= time.max_millis, "must be before the year 10000 in UTC"
-data Grant is Json { reason: Reason, until: Expiry }
+type Until = Moment where it.ms() <= time.max_millis, "must be before the year 10000 in UTC"
+data Grant is Json { reason: Reason, until: Until }
 
 fn grant(by: Admin, request: Request, name: Name, person: Name, wanted: Grant) -> Response {
   recording.write(request, by.caller, :grant, (state, tx) => {
@@ -49,6 +54,7 @@ fn revoke(by: Admin, request: Request, name: Name, person: Name) -> Response {
   })
 }
 
-fn clear_expired(edit state: State, edit _tx: Tx, key: (Text, Text)) {
-  state.exceptions.remove(key)
+fn clear_expired(edit state: State, edit tx: Tx, key: (Text, Text)) {
+  exception = state.exceptions.get(key) else panic("an exception that's due is there")
+  recording.expire(edit state, tx.now, last: Expiry { at: exception.until, group: key.0 })
 }

@@ -8,7 +8,7 @@ import /src/access { Admin }
 import /src/directory
 import /src/recording
 import /src/staff { Name }
-import /src/state { State, database }
+import /src/state { Expiry, State, database }
 import ./limits
 
 pub fn add_routes(edit router: http.Router<Text>) {
@@ -29,6 +29,9 @@ fn end_early(by: Admin, request: Request, name: Name, person: Name) -> Response 
 }
 
 fn clear_expired(edit state: State, edit tx: Tx, name: Str) {
-  group = directory.find_group(state, name, tx.now) else panic("a group that's due is there")
-  state.groups.put(name, group)
+  some(some(at)) = state.groups.read(name, group => group.next_expiry()) else {
+    panic("a group that's due has a handover")
+  }
+
+  recording.expire(edit state, tx.now, last: Expiry { at, group: name })
 }

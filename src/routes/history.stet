@@ -6,12 +6,14 @@ import server/http { Request }
 import server/verbs { Verbs }
 import /src/access { Reader }
 import /src/history { Entry }
+import /src/recording
 import /src/staff { Name }
 import /src/state { database }
 import ./limits
 
 pub fn add_routes(edit router: http.Router<Text>) {
-  router.with(limits.bulk, bulk => bulk.read("GET /history", list))
+  // This is a `write` because it saves any expiries that are due, rather than wait for the jobs.
+  router.with(limits.bulk, bulk => bulk.write("GET /history", list))
 }
 
 type After = Int where it >= 0
@@ -25,6 +27,7 @@ data Page is Json { entries: List<Entry>, next: Int }
 
 fn list(_: Reader, request: Request, wanted: Wanted) -> Page {
   refuse_unknown_parameters(request)
+  recording.catch_up()
   Wanted { after, limit, group, person } = wanted
   entries = database.read(request, state => state.history.page(after, limit, group, person))
   Page { next: entries.last()?.seq else after, entries }
