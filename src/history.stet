@@ -131,3 +131,23 @@ fn History.next_of_person(self, after: Int, person: Str) -> Int? {
   rows = @runs_by_person.all().under(person).after((person, after)).limit(1).values()
   (try rows.first()).first_where(key => after < key)
 }
+
+pub fn History.has_group(self, group: Str) -> Bool { @next_of_group(0, group) is not none }
+
+// Returns each member's supports, after the group's entries up to and including this time.
+pub fn History.replay(self, group: Str, through: Moment) -> Map<Text, List<Support>> {
+  var members = Map<Text, List<Support>>()
+  for row in @runs.all_with_key(it => it.group, group) {
+    run = row.value()
+    if through < run.event.at { break }
+    for effect in run.effects {
+      if effect.change is :left {
+        members.swap_remove(effect.person)
+      } else {
+        members[effect.person] = effect.supports
+      }
+    }
+  }
+
+  members
+}

@@ -15,6 +15,14 @@ pub data RuleSupport { rules: List<Text>, hold: Text? = none }
 pub data HandoverSupport { rules: List<Text>, until: Moment, hold: Text? = none }
 pub Support is Json { tag = :member("kind") }
 
+pub fn Support.is_live(self, now: Moment) -> Bool {
+  match self {
+    :rule(_) => true
+    :handover(handover) => now < handover.until
+    :exception(exception) => exception.is_live(now)
+  }
+}
+
 // Someone is a member exactly if this isn't empty.
 pub fn supports(standing: Standing?, exception: Exception?, now: Moment) -> List<Support> {
   claim result.is_empty()

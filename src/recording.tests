@@ -1,8 +1,8 @@
 import json
 import server/scenarios { kill, move_clock, set_disk_fault, start, wait }
 import ./scenes {
-  admin, entries, grant_for, history_lines, put_group, reader, sales_rule, submit, support_of,
-  with_server,
+  admin, entries, grant_for, history_lines, list_at, members_at, put_group, reader, sales_rule,
+  submit, support_of, with_server,
 }
 
 with scenarios
@@ -89,6 +89,14 @@ fn move_bo() -> Moment {
   json.decode<Moment>(reader().get("/groups/crm/members/bo").json_at("supports.0.until"))
 }
 
+fn expect_bo_left_at(until: Moment) {
+  expect members_at("crm", until - 1s) == "ann bo"
+  expect list_at("crm", until - 1s).json_at("members.1")
+    == `{"person":"bo","supports":` + supports_in(3) + "}"
+  expect members_at("crm", until) == "ann"
+  expect members_at("crm", entries()[0].at - 1ms) == ""
+}
+
 test "a group's whole life is recorded, and outlasts it" {
   with_server(() => {
     set_up()
@@ -100,6 +108,7 @@ test "a group's whole life is recorded, and outlasts it" {
         + json.encode(until)
         + `,"group":"crm","person":"bo","change":"left","supports":[],"cause":"expiry"}`
     expect supports_in(3) == handover
+    expect_bo_left_at(until)
 
     hold = submit("").text_at("groups.0.hold")
     expect supports_in(5) == `[{"kind":"rule","rules":["sellers"],"hold":"` + hold + `"}]`
@@ -122,6 +131,7 @@ test "a group's whole life is recorded, and outlasts it" {
       "9 crm cy left revoke admin",
     ]
 
+    expect_bo_left_at(until)
     expect entries("person=bo&limit=2").map(it => it.seq) == [2, 3]
     expect entries("person=bo&limit=2&after=3").map(it => it.seq) == [4]
     expect entries("person=bo&limit=2&after=4").is_empty()

@@ -52,8 +52,9 @@ pub fn put_group(name: Str, rules: Str, handover_hours: Int = 48, percent: Int =
 }
 
 // Returns the members' ids, with spaces between them.
-pub fn members_of(group: Str) -> Text {
-  reply = reader().get("/groups/{group}/members")
+pub fn members_of(group: Str) -> Text { people_in(reader().get("/groups/{group}/members")) }
+
+fn people_in(reply: Reply) -> Text {
   List.filled_by(reply.int_at("members.size"), i => reply.text_at("members.{i}.person")).join(" ")
 }
 
@@ -77,3 +78,9 @@ pub fn history_lines(query: Str = "") -> List<Text> {
     "{it.seq} {it.group} {it.person} {it.change.name} {it.cause.name} {it.by else "-"}"
   })
 }
+
+pub fn list_at(group: Str, at: Moment) -> Reply {
+  reader().get("/groups/{group}/members?at={json.encode(at).trim_chars("\"")}")
+}
+
+pub fn members_at(group: Str, at: Moment) -> Text { people_in(list_at(group, at)) }

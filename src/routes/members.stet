@@ -1,7 +1,7 @@
 // Reading memberships, by group or by person.
 import error
 import json { Json }
-import server/http { Request }
+import server/http { Request, Response }
 import server/verbs { Verbs }
 import /src/access { Reader }
 import /src/membership { Support }
@@ -23,10 +23,21 @@ fn find_member(state: State, name: Str, person: Str, now: Moment) -> Member? {
   Member { person, on_roster: state.people.has(person), supports }
 }
 
+data When { at: Moment? = none }
+
+// An empty time is refused, so that a script's unset variable can't pass the present off as the
+// past.
+When is http.Query { null_is_none = false }
+
+fn list(_: Reader, request: Request, name: Name, when: When) -> Response {
+  at = when.at else return http.json_of(200, present_members(request, name))
+  http.json_of(200, past_members(request, name, at))
+}
+
 data Members is Json { members: List<Member> }
 
 // The list has no pages, so that a program that copies it to another system sees one moment.
-fn list(_: Reader, request: Request, name: Name) -> Members {
+fn present_members(request: Request, name: Str) -> Members {
   now = Clock.now()
   database.read(request, state => {
     var people = error.found(state.groups.read(name, group => group.standings.keys()))
@@ -34,6 +45,33 @@ fn list(_: Reader, request: Request, name: Name) -> Members {
     people.sort()
     people.dedup()
     Members { members: people.filter_map(person => find_member(state, name, person, now)) }
+  })
+}
+
+data PastMember { person: Text, supports: List<Support> }
+data PastMembers is Json { members: List<PastMember> }
+
+fn past_members(request: Request, name: Str, at: Moment) -> PastMembers {
+  now = Clock.now()
+  database.read(request, state => {
+    if max(now, state.history.last_at else now) < at {
+      fail error.with_field(
+        error.bad_request("That time hasn't come.", code: "in_the_future"),
+        "at",
+      )
+    }
+
+    if not state.groups.has(name) and not state.history.has_group(name) { fail error.not_found() }
+
+    var members = List<PastMember>()
+    for person, recorded in state.history.replay(name, at) {
+      // An expiry that's due may not have been saved yet.
+      supports = recorded.filter(support => support.is_live(min(at, now)))
+      if not supports.is_empty() { members.push(PastMember { person, supports }) }
+    }
+
+    members.sort_by(member => member.person[..])
+    PastMembers { members }
   })
 }
 

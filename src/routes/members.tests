@@ -1,6 +1,7 @@
 import server/scenarios { anonymous, set_disk_fault, wait }
 import /src/scenes {
-  grant_for, members_of, put_group, reader, sales_rule, submit, support_of, with_server,
+  grant_for, list_at, members_at, members_of, put_group, reader, sales_rule, submit, support_of,
+  with_server,
 }
 
 with scenarios
@@ -59,12 +60,26 @@ test "every read ends a support on time, even if the job that clears it can't sa
     for (pause, is_running) in [(59m, true), (1m, false)] {
       wait(pause)
       expect members_of("crm") == if is_running { "ann bo cy" } else { "bo" }
+      expect members_at("crm", Clock.now()) == members_of("crm")
       expect reader().get("/holds").int_at("holds.size") == if is_running { 1 } else { 0 }
       for path in [
         "/groups/crm/members/ann", "/groups/crm/members/cy", "/people/ann", "/people/cy",
       ] {
         expect reader().get(path).status() == if is_running { 200 } else { 404 }
       }
+    }
+  })
+}
+
+test "a past list needs a time that has come, and a name with a group or entries" {
+  with_server(() => {
+    _ = put_group("crm", sales_rule)
+    expect members_at("crm", Moment.epoch()) == ""
+    expect reader().get("/groups/crm/members?at=2020-01-01T00:00:00%2B02:00").status() == 200
+    expect list_at("nope", Clock.now()).status() == 404
+    for at in ["", "March", "2020-01-01", "2020-02-30T00:00:00Z", "{Clock.now() + 1m}"] {
+      reply = reader().get("/groups/crm/members?at={at}")
+      expect reply.status() == 400 and reply.text_at("field") == "at"
     }
   })
 }
