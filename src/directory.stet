@@ -175,6 +175,7 @@ pub fn define_group(edit state: State, edit tx: Tx, name: Str, policy: Policy) -
 // Returns none unless the group has such a hold.
 pub fn confirm_hold(edit state: State, name: Str, hold: Str, now: Moment) -> Changes? {
   claim if (old state).is_settled() { state.is_settled() }
+  claim holds_first(old state, state, now)
 
   // A hold can be confirmed for as long as anyone is in it, and that's saved.
   claim if (old state).groups.row(name) is some(was) {

@@ -55,11 +55,21 @@ pub type History {
   runs_by_person: store.Table<(Text, Int), List<Int>, store.OnDisk> = store.Table(),
   pub readonly last_seq: Int = 0,
   pub readonly last_at: Moment? = none,
+  pub readonly opened_at: Moment? = none,  // It's none if the history is as old as the data.
+  pub readonly is_open: Bool = false,      // whether all of the opening's entries have been saved
 }
 
 pub History is store.Tables
 
 pub fn History.new() -> History { History {} }
+
+pub fn History.begin_opening(edit self, now: Moment) { @opened_at = now }
+pub fn History.finish_opening(edit self) { @is_open = true }
+
+// Returns `time`, or the latest that the history has reached if the clock has been set back since.
+pub fn History.at_least(self, time: Moment) -> Moment {
+  max(time, max(@last_at else time, @opened_at else time))
+}
 
 pub data RunIndexes { group: store.Index<Text> }
 
@@ -81,7 +91,7 @@ pub fn History.record(edit self, event: Event, take groups: List<(Text, List<Eff
 }
 
 fn History.add_run(edit self, event: Event, group: Str, effects: [Effect]) {
-  at = max(event.at, @last_at else event.at)  // The clock may have been set back.
+  at = @at_least(event.at)
   run = Run { first_seq: @last_seq + 1, event: Event { ..event, at }, group, effects }
   @runs.insert(@last_seq + effects.size, run)
   @last_seq += effects.size

@@ -8,6 +8,7 @@ import server/http
 import server/saved_state
 import server/saved_state_disk
 import ./access
+import ./recording
 import ./routes/exceptions
 import ./routes/groups
 import ./routes/handovers
@@ -41,6 +42,7 @@ pub fn main() {
   // Check the settings first, since opening the data may upgrade it, and that can't be undone.
   http_config.validate(host)
   with saved_state.Store = saved_state_disk.open(database, store_options) {
+    recording.open_history()
     cores.each(config.core_count(port), _ => {
       http.serve(
         host,

@@ -95,3 +95,43 @@ fn touched_people(before: State, after: State) -> Map<Text, List<Text>> {
 
   found
 }
+
+// Records the members of data that's older than the history, once. Each group has its own change,
+// since all of them together may not fit in one, so call this before serving any request.
+pub fn open_history() {
+  if database.state().history.is_open { return }
+  for name in database.change(rules.no_caller(), (state, tx) => begin_opening(edit state, tx.now)) {
+    database.change(rules.no_caller(), (state, _) => open_group(edit state, name))
+  }
+
+  database.change(rules.no_caller(), (state, _) => state.history.finish_opening())
+}
+
+// Returns the groups that are still to be recorded.
+fn begin_opening(edit state: State, now: Moment) -> List<Text> {
+  claim state.lost_only_expired(old state, now)
+  claim if (old state).is_settled() { state.is_settled() }
+
+  if state.groups.size() + state.people.size() + state.exceptions.size() == 0 { return [] }
+  if state.history.opened_at is none {
+    // What ran out before the history began gets no entry.
+    loop {
+      invariant state.lost_only_expired(old state, now)
+      invariant if (old state).is_settled() { state.is_settled() }
+
+      expiry = state.first_expiry(now) else break
+      state.clear(expiry, now)
+    }
+
+    state.history.begin_opening(now)
+  }
+
+  state.groups.all().keys().filter(name => not state.history.has_group(name))
+}
+
+fn open_group(edit state: State, name: Str) {
+  at = state.history.opened_at else panic("the opening has begun")
+  effects = state.people_in(name)
+    .filter_map(person => history.effect_on(person, [], state.supports_of(name, person, at)))
+  state.history.record(Event { at, cause: :opening }, [(name, effects)])
+}

@@ -1,5 +1,12 @@
 import json
+import settings
 import server/scenarios { kill, move_clock, set_disk_fault, start, wait }
+import server/store
+import ./directory
+import ./main
+import ./membership { Exception }
+import ./policy
+import ./staff
 import ./scenes {
   admin, entries, grant_for, history_lines, list_at, members_at, put_group, reader, sales_rule,
   submit, support_of, with_server,
@@ -225,5 +232,77 @@ test "the history isn't shown without an expiry that can't be saved" {
     set_disk_fault(:ok)
     stop_for(1m)
     expect history_lines("after=3") == ["4 crm cy left expiry -"]
+  })
+}
+
+// The tables as they were before there was a history.
+type OlderState {
+  people: store.Table<Text, staff.Job> = store.Table(),
+  groups: store.Table<Text, group.Group> = store.Table(),
+  exceptions: store.Table<(Text, Text), Exception> = store.Table(),
+}
+
+OlderState is store.Tables
+
+OlderState is saved_state.Stored {
+  fn rules(_before: OlderState, _after: OlderState, edit _tx: saved_state.Tx) {}
+}
+
+const older_database = saved_state.Database<OlderState>.new()
+
+// In crm and wiki, Ann has a rule and Bo a handover for 48 hours. Cy has an exception for one.
+fn save_older_data() {
+  seller = json.decode<staff.Job>(`{"department":"sales","location":"oslo","level":1}`)
+  lawyer = json.decode<staff.Job>(`{"department":"legal","location":"oslo","level":1}`)
+  for_sellers = json.decode<policy.Policy>(scenes.policy_with(sellers))
+  var made = State {}, tx = saved_state.fake_tx("admin", Clock.now())
+  _ = directory.submit_roster(edit made, edit tx, Map.of_pairs([("ann", seller), ("bo", seller)]))
+  for name in ["crm", "wiki"] {
+    _ = directory.define_group(edit made, edit tx, name, for_sellers)
+  }
+
+  _ = directory.submit_roster(edit made, edit tx, Map.of_pairs([("ann", seller), ("bo", lawyer)]))
+  (people, groups) = (made.people.all().to_list(), made.groups.all().to_list())
+  exception = Exception { reason: "audit", granted_by: "admin", until: tx.now + 1h }
+
+  with saved_state.Store = older_database.open() {
+    older_database.change(rules.no_caller(), (older, _) => {
+      for (id, job) in people { older.people.put(id, job) }
+      for (name, row) in groups { older.groups.put(name, row) }
+      older.exceptions.put(("crm", "cy"), exception)
+    })
+  }
+}
+
+fn either_release() -> u8 {
+  if not settings.has("OLDER") { return main.main() }
+  save_older_data() catch _ { return 1 }
+  0
+}
+
+test "whatever fails, the first start on older data records its members once" {
+  set_time_limit(120s)
+  scenarios.run(either_release, autostart: false, settings: scenes.tokens, () => {
+    expect scenarios.run_command("OLDER=1").exit_code == 0
+    wait(2h)
+    simulate(() => start([]))
+    stop_for(1h)
+    stop_for(1h)
+
+    expect history_lines() == [
+      "1 crm ann joined opening -",
+      "2 crm bo joined opening -",
+      "3 wiki ann joined opening -",
+      "4 wiki bo joined opening -",
+    ]
+    at = entries()[0].at
+    expect entries().all(it => it.at == at)
+    expect supports_in(2) == support_of("crm", "bo")
+    expect members_at("crm", at) == "ann bo"
+    refusal = list_at("crm", at - 1s)
+    expect refusal.status() == 400 and refusal.text_at("error") == "before_history"
+
+    stop_for(48h)
+    expect history_lines("after=4") == ["5 crm bo left expiry -", "6 wiki bo left expiry -"]
   })
 }

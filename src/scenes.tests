@@ -4,17 +4,13 @@ import server/scenarios { Reply, TestClient, as_user }
 import ./history { Entry }
 import ./main
 
-pub fn with_server(scene: fn()) {
-  scenarios.run(
-    main.main,
-    settings: [
-      "ADMIN_TOKENS=admin:admin-token-0123456789",
-      "ROSTER_TOKENS=nightly:nightly-token-0123456789",
-      "READER_TOKENS=reader:reader-token-0123456789",
-    ],
-    scene,
-  )
-}
+pub const tokens: List<Text> = [
+  "ADMIN_TOKENS=admin:admin-token-0123456789",
+  "ROSTER_TOKENS=nightly:nightly-token-0123456789",
+  "READER_TOKENS=reader:reader-token-0123456789",
+]
+
+pub fn with_server(scene: fn()) { scenarios.run(main.main, settings: tokens, scene) }
 
 pub fn client(name: Str) -> TestClient {
   as_user(name).with_header("authorization", "Bearer {name}-token-0123456789")

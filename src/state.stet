@@ -39,6 +39,16 @@ pub fn State.has_exception(self, group: Str, person: Str, now: Moment) -> Bool {
   @exceptions.get((group, person)) is some(exception) and exception.is_live(now)
 }
 
+// Returns those who have a standing or an exception in a group, even one that has run out, in
+// order.
+pub fn State.people_in(self, name: Str) -> List<Text> {
+  var people = @groups.read(name, group => group.standings.keys()) else return []
+  people += @exceptions.all().under(name).map(row => row.key().1)
+  people.sort()
+  people.dedup()
+  people
+}
+
 // What the member list shows for a person. It's empty if they aren't a member, or there's no such
 // group.
 pub fn State.supports_of(self, name: Str, person: Str, now: Moment) -> List<Support> {

@@ -57,16 +57,38 @@ proof fn clearing_keeps_threshold(
   require at <= now, cleared.is_live_part_of(saved, at)
   claim is_within_threshold(saved, next, now) == is_within_threshold(cleared, next, now)
 
-  prove saved.standings.count(
-    (person, was) => was.is_live(now) and stays(next.standings.get(person))
-  )
-    == cleared.standings.count(
-      (person, was) => was.is_live(now) and stays(next.standings.get(person))
-    )
-  prove saved.standings.count(
+  spec staying =
+    saved.standings.count((person, was) => was.is_live(now) and stays(next.standings.get(person)))
+  spec still_staying =
+    cleared.standings.count((person, was) => was.is_live(now) and stays(next.standings.get(person)))
+  spec leaving = saved.standings.count(
     (person, was) => was.is_live(now) and leaves(was, next.standings.get(person))
   )
-    == cleared.standings.count(
-      (person, was) => was.is_live(now) and leaves(was, next.standings.get(person))
-    )
+  spec still_leaving = cleared.standings.count(
+    (person, was) => was.is_live(now) and leaves(was, next.standings.get(person))
+  )
+  prove staying == still_staying
+  prove leaving == still_leaving
+  threshold_by_counts(saved, next, now, leaving, staying, saved.policy.max_removal_percent)
+  threshold_by_counts(cleared, next, now, leaving, staying, saved.policy.max_removal_percent)
+}
+
+proof fn threshold_by_counts(
+  before: Group,
+  after: Group,
+  now: Moment,
+  leaving: Int,
+  staying: Int,
+  percent: Int,
+) {
+  require percent == before.policy.max_removal_percent
+  require staying == before.standings.count(
+    (person, was) => was.is_live(now) and stays(after.standings.get(person))
+  )
+  require leaving == before.standings.count(
+    (person, was) => was.is_live(now) and leaves(was, after.standings.get(person))
+  )
+  claim is_within_threshold(before, after, now)
+    == (leaving * 100 <= percent * (leaving + staying)
+      and leaving * 100 <= after.policy.max_removal_percent * (leaving + staying))
 }

@@ -40,10 +40,8 @@ data Members is Json { members: List<Member> }
 fn present_members(request: Request, name: Str) -> Members {
   now = Clock.now()
   database.read(request, state => {
-    var people = error.found(state.groups.read(name, group => group.standings.keys()))
-    people += state.exceptions.all().under(name).map(row => row.key().1)
-    people.sort()
-    people.dedup()
+    if not state.groups.has(name) { fail error.not_found() }
+    people = state.people_in(name)
     Members { members: people.filter_map(person => find_member(state, name, person, now)) }
   })
 }
@@ -54,9 +52,16 @@ data PastMembers is Json { members: List<PastMember> }
 fn past_members(request: Request, name: Str, at: Moment) -> PastMembers {
   now = Clock.now()
   database.read(request, state => {
-    if max(now, state.history.last_at else now) < at {
+    if state.history.at_least(now) < at {
       fail error.with_field(
         error.bad_request("That time hasn't come.", code: "in_the_future"),
+        "at",
+      )
+    }
+
+    if state.history.opened_at is some(opened_at) and at < opened_at {
+      fail error.with_field(
+        error.bad_request("The history began later.", code: "before_history"),
         "at",
       )
     }
