@@ -8,3 +8,5 @@ limits src/main.stet
   may edit ($DATA or data) including $MORE_DATA
   // No route may skip the proofs in `State.rules`.
   nobody may use saved_state.Tx.skip_proof
+  // No route may save a change without its entries in the history.
+  only src/recording may use saved_state.Database.write, saved_state.Database.change

@@ -2,7 +2,8 @@
 // report and every read. The model shares no code with the server.
 import json { Json }
 import server/scenarios { Reply, kill, start, wait }
-import ./scenes { admin, grant_for, put_group, reader, submit, with_server }
+import ./scenes { admin, entries, grant_for, list_at, put_group, reader, submit, with_server }
+import ./history { Cause, Change, Entry }
 import ./staff { Job }
 
 type Department = sales | legal
@@ -304,14 +305,54 @@ fn Seat.reasons(self, today: Int) -> List<Reason> {
 // Reads a list of members or of memberships, each of which is named by its field `name`.
 fn Model.reasons_in(self, reply: Reply, list: Str, name: Str) -> List<(Text, List<Reason>)> {
   List.filled_by(reply.int_at("{list}.size"), i => {
-    supports = json.decode<List<ShownSupport>>(reply.json_at("{list}.{i}.supports"))
-    reasons = supports.map(it => {
-      end = it.until.map(until => (until - @began).seconds() / 24h.seconds())
-      Reason { kind: it.kind, rules: it.rules, end, hold: it.hold }
-    })
-
-    (reply.text_at("{list}.{i}.{name}"), reasons)
+    (reply.text_at("{list}.{i}.{name}"), @reasons_from(reply.json_at("{list}.{i}.supports")))
   })
+}
+
+fn Model.reasons_from(self, supports: Str) -> List<Reason> {
+  json.decode<List<ShownSupport>>(supports).map(it => {
+    end = it.until.map(until => (until - @began).seconds() / 24h.seconds())
+    Reason { kind: it.kind, rules: it.rules, end, hold: it.hold }
+  })
+}
+
+fn Action.cause(self) -> Cause {
+  match self {
+    :send_roster(_) | :move_one(_, _) => :roster
+    :edit_policy(_, _) => :edit
+    :confirm_hold_of(_, _) | :confirm_all => :confirm
+    :grant(_, _) => :grant
+    :revoke(_, _) => :revoke
+    :end_handover(_, _) => :end_handover
+    :next_day | :crash => :expiry
+  }
+}
+
+// A system that copies the groups by following the history.
+data Follower { seen: List<Entry> = [], supports: Map<(Text, Text), Text> = Map() }
+
+fn Follower.follow(edit self, cause: Cause) {
+  for entry in entries("after={@seen.size}") {
+    was = copy @supports.get((entry.group, entry.person)) else "[]"
+    now = json.encode(entry.supports)
+    change: Change = if was == "[]" { :joined } else if now == "[]" { :left } else { :changed }
+    expect was != now and entry.change == change and entry.cause == cause
+    expect entry.seq == @seen.size + 1 and (@seen.last()?.at else entry.at) <= entry.at
+    @supports[(entry.group, entry.person)] = now
+    @seen.push(entry)
+  }
+}
+
+fn Model.expect_same_history(self, follower: Follower) {
+  for team in @teams {
+    members = List.filled_by(4, who => ("p{who}", team.seats[who].reasons(@today)))
+    for (person, reasons) in members {
+      expect @reasons_from(follower.supports.get((team.name, person)) else "[]") == reasons
+    }
+
+    replayed = @reasons_in(list_at(team.name, Clock.now()), "members", "person")
+    expect replayed == members.filter(it => not it.1.is_empty())
+  }
 }
 
 fn Model.expect_same_members(self) {
@@ -375,12 +416,20 @@ test "the server agrees with a plain model" (crm: Settings, wiki: Settings, acti
 
     for team in model.teams { _ = put_policy(team.name, team.settings) }
     model.act(:move_one(0, :stay))
+    var follower = Follower {}
+    follower.follow(:roster)
     for action in actions {
       model.act(action)
+      follower.follow(action.cause())
+      model.expect_same_history(follower)
       model.expect_same_members()
       model.expect_same_people()
       model.expect_same_holds()
     }
+
+    expect entries() == follower.seen
+    expect entries("group=wiki&person=p1")
+      == follower.seen.filter(it => it.group == "wiki" and it.person == "p1")
   })
 }
 

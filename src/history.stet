@@ -25,6 +25,14 @@ pub data Effect { person: Text, change: Change, supports: List<Support> }
 
 // Returns none if their supports are as they were.
 pub fn effect_on(person: Str, before: List<Support>, take after: List<Support>) -> Effect? {
+  claim (result is none) == (before == old after)
+  claim if result is some(effect) {
+    effect.person == person
+      and effect.supports == old after
+      and (effect.change is :joined) == before.is_empty()
+      and (effect.change is :left) == effect.supports.is_empty()
+  }
+
   if before == after { return none }
   change: Change = match (before.is_empty(), after.is_empty()) {
     (true, _) => :joined
@@ -91,6 +99,19 @@ pub fn History.record(edit self, event: Event, take groups: List<(Text, List<Eff
 }
 
 fn History.add_run(edit self, event: Event, group: Str, effects: [Effect]) {
+  // No saved run is changed or removed, and the only new one is past the last entry.
+  claim every key: Int {
+    identical(@runs.row(key), (old @runs).row(key))
+      or ((old @runs).row(key) is none and key == old @last_seq + effects.size)
+  }
+
+  // Its entries follow on without a gap, and are no earlier than the last.
+  claim @runs.row(@last_seq) is some(added)
+    and added.first_seq == old @last_seq + 1
+    and @last_seq == old @last_seq + added.effects.size
+    and @last_at == added.event.at
+    and if (old @last_at) is some(previous) { previous <= added.event.at }
+
   at = @at_least(event.at)
   run = Run { first_seq: @last_seq + 1, event: Event { ..event, at }, group, effects }
   @runs.insert(@last_seq + effects.size, run)

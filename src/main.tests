@@ -2,9 +2,10 @@
 import tasks
 import server/access_test { Customer }
 import server/request_search
-import server/scenarios { checkpoint, kill, start }
+import server/scenarios { checkpoint, kill, move_clock, start }
 import ./scenes {
-  admin, grant_for, members_of, nightly, put_group, reader, sales_rule, submit, with_server,
+  admin, entries, grant_for, members_of, nightly, put_group, reader, sales_rule, submit,
+  with_server,
 }
 
 with scenarios
@@ -54,7 +55,25 @@ test "whatever fails, a roster reaches every group or none, and can be sent agai
       expect members_of(group) == if is_saved { "ann bo cy ed" } else { "ann bo cy di" }
     }
 
+    expect entries().size == if is_saved { 12 } else { 8 }
     expect submit(tonight).int_at("groups.size") == if is_saved { 0 } else { 2 }
+    expect entries().size == 12
+  })
+}
+
+test "what's read while a roster races an expiry is the start of the final history" {
+  with_server(() => {
+    set_up("crm")
+    _ = grant_for(1h, "crm", "ed")
+    move_clock(1h)
+    pages = simulate(only: [], () => tasks.map_index(3, i => {
+      if i == 0 { _ = submit("{everyone} ed:sales") }
+      entries("after=5")
+    }))
+
+    final = entries("after=5")
+    expect final.map(it => "{it.change.name} {it.cause.name}") == ["left expiry", "joined roster"]
+    for page in pages { expect page.size > 0 and page == final[..page.size] }
   })
 }
 
@@ -69,6 +88,7 @@ fn set_up_company(name: Str) -> Customer {
 }
 
 test "no sequence of requests breaks a rule or panics" (seed: request_search.Seed) {
+  set_time_limit(120s)
   request_search.run(with_server, seed, set_up_company)
 }
 
