@@ -37,7 +37,7 @@ pub fn main() {
   http_config = http.Config { max_body: 65_536, logged_params: ["name", "person", "hold"] }
 
   // A roster is one change, however many groups it touches, so that it's never half applied.
-  store_options = saved_state.Options { max_change_bytes: 1 << 30 }
+  store_options = saved_state.Options { max_change_bytes: 3 << 30 }
 
   // Check the settings first, since opening the data may upgrade it, and that can't be undone.
   http_config.validate(host)

@@ -35,11 +35,11 @@ def call(method, path, body=None, status=200):
     return json.loads(text) if text.startswith(b"{") else None
 
 
-def start():
+def start(data="data"):
     with open("server.log", "a") as log:
         server = subprocess.Popen(
             [os.environ["PROGRAM"]],
-            env={**os.environ, "ADMIN_TOKENS": f"admin:{TOKEN}", "DATA": "data"},
+            env={**os.environ, "ADMIN_TOKENS": f"admin:{TOKEN}", "DATA": data},
             stderr=log,
         )
     deadline = time.monotonic() + 120
@@ -111,6 +111,39 @@ try:
     [hold] = [hold for hold in call("GET", "/holds")["holds"] if hold["group"] == "staff"]
     assert call("POST", f"/groups/staff/holds/{hold['hold']}/confirm")["left"] == hold["people"]
     assert (size("staff"), size("everyone")) == (0, PEOPLE)
+finally:
+    server.kill()
+    server.wait()
+
+
+def page(query):
+    began = time.monotonic()
+    entries = call("GET", f"/history?{query}")["entries"]
+    assert time.monotonic() - began < 1, query
+    return entries
+
+
+def seqs(query):
+    return [entry["seq"] for entry in page(query)]
+
+
+# A first roster of a million memberships, and its history after a crash.
+server = start("million")
+try:
+    for n in range(10):
+        define(f"all-{n}", min_level=1)
+    call("PUT", "/roster", roster(range(PEOPLE)))
+    server.kill()
+    server.wait()
+    server = start("million")
+
+    assert seqs("") == list(range(1, 1001))
+    assert seqs("after=999500") == list(range(999_501, 1_000_001))
+    assert seqs("group=all-9") == list(range(900_001, 901_001))
+    assert seqs(f"person={person_id(64)}") == list(range(65, 1_000_000, PEOPLE))
+    assert seqs(f"group=all-9&person={person_id(PEOPLE - 1)}") == [1_000_000]
+    at = page("limit=1")[0]["at"]
+    assert len(call("GET", f"/groups/all-9/members?at={at}")["members"]) == PEOPLE
 finally:
     server.kill()
     server.wait()

@@ -11,7 +11,8 @@ import /src/state { database }
 import ./limits
 
 pub fn add_routes(edit router: http.Router<Text>) {
-  router.with(http.Options { ..limits.bulk, max_body: 32 << 20 }, large => {
+  // A roster may add an entry to the history for every membership.
+  router.with(http.Options { ..limits.bulk, max_body: 32 << 20, memory: 10 << 30 }, large => {
     large.write("PUT /roster", replace_roster)
   })
 }
