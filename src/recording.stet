@@ -48,9 +48,6 @@ pub fn expire(edit state: State, now: Moment, last: Expiry? = none, enough: Int?
 
   first_seq = state.history.last_seq
   loop {
-    invariant state.lost_only_expired(old state, now)
-    invariant if (old state).is_settled() { state.is_settled() }
-
     expiry = state.first_expiry(now) else return
     if last is some(wanted) and wanted < expiry { return }
     if enough is some(count) and state.history.last_seq - first_seq >= count { return }

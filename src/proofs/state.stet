@@ -67,6 +67,8 @@ proof fn clearing_keeps_threshold(
   spec still_leaving = cleared.standings.count(
     (person, was) => was.is_live(now) and leaves(was, next.standings.get(person))
   )
+
+  // Neither count includes a handover that has run out.
   prove staying == still_staying
   prove leaving == still_leaving
   threshold_by_counts(saved, next, now, leaving, staying, saved.policy.max_removal_percent)
