@@ -1,8 +1,7 @@
 # Notes
 
 ## Open questions about the spec
-- **What's an entry's `at` after the clock is set back?** It can't both be the clock's time and never decrease. We keep the order: entries take the last entry's `at` until the clock catches up, even an expiry whose `until` is earlier. Access still goes by the clock.
-- **What does a read of the history get if an expiry is due and can't be saved?** A 5xx. Leaving the expiry out would be wrong, and showing it unsaved could give its `seq` to another entry later. The present member lists still answer.
+- **Should `DELETE /roster/:person` get past a group's threshold?** Its ticket says that access ends at once, but doesn't lift rule 4. We keep the rule: where the removal is over the threshold, or the person is already held, **they keep that group until an administrator confirms it**, even if an administrator made the call. That's always so for a group's only member, or a threshold of 0. An exemption would let the roster role empty any group, one call at a time.
 
 ## Rules that must always hold
 1. Everyone whose job meets a group's rule is in that group.
@@ -15,12 +14,16 @@
 8. Replaying the history from its start gives exactly every group's present members and their supports.
 9. An entry that anyone has read never changes or disappears, and none appears before it later.
 10. A request that's refused, or that changes nobody's supports, adds no entry of its own.
+11. Taking one person off the roster changes nobody else's job or supports.
+12. A call to take someone off that's refused changes nothing.
 
 ## Other rules
 - A rule's support lasts while its removal is held. The membership names that rule, and the hold that keeps it.
 - Leaving the company doesn't end an exception, and one can be given to a contractor who was never on the roster. Such a member is listed with `on_roster: false`.
 - Transfers count toward the threshold, and so do people who have an exception.
-- Each roster is judged alone, unless removals are already held. So a group can shrink by its threshold every night.
+- Each roster, and each call that takes someone off, is judged alone, unless removals are already held. So a group can shrink by its threshold every time.
+- Someone who's taken off while they're already held stays in that hold, so the report and the history have nothing for that group.
+- If a roster lists someone who was taken off and is still held, they keep any handover that they were due before. They earn no new one, even in a different job.
 - Someone whom a rule's edit put in a hold earns no handover by then changing jobs. A hold that the first release saved doesn't record its cause, so there they still get what's left of one.
 - A move earns no handover if another of the group's rules admits the new job. If that rule is edited away the next day, they're out at once.
 - An exception can't keep someone out of a group.
@@ -42,3 +45,5 @@
 - Older data with no group, person or exception in it counts as fresh, so it never gets `before_history`.
 - If the first start on older data is interrupted, the next one finishes the opening, with the first one's time.
 - A write's entries have the time at which it began, and are shown once it's saved. So the members at a TIME can still change while a write that began by then is running.
+- After the clock is set back, entries take the last entry's `at` until the clock catches up, even an expiry whose `until` is earlier. Access still goes by the clock.
+- If an expiry is due and can't be saved, a read of the history gets a 5xx. The present member lists still answer.
