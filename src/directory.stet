@@ -99,6 +99,18 @@ fn replace_people(edit state: State, previous: Roster, roster: Roster) {
   }
 }
 
+// Takes one person off the saved roster. Returns none if they aren't on it.
+pub fn take_off_roster(edit state: State, edit tx: Tx, person: Str) -> RosterReport? {
+  if not state.people.has(person) { return none }
+  state.people.remove(person)
+
+  // With no old job to compare, a removal that's held can't become a transfer if they're rehired.
+  roster = saved_roster(state)
+  review = Review { previous: roster, roster, now: tx.now, hold: tx.new_id() }
+  groups = review_groups(edit state, review, is_repeat: false)
+  RosterReport { people: roster.size, hired: 0, transferred: 0, departed: 1, groups }
+}
+
 fn review_groups(edit state: State, review: Review, is_repeat: Bool) -> List<Changes> {
   // After a new roster, each saved group is what `Group.reviewed` makes of it.
   claim if not is_repeat {

@@ -52,8 +52,8 @@ pub Group is store.Row
 
 pub fn Group.new(take policy: Policy) -> Group { Group { policy } }
 
-// What a group is reviewed against. When only its policy changes, the two rosters are the same.
-// `hold` is a new id, for any removals that have to wait.
+// What a group is reviewed against. For an edit or a departure, which transfer nobody, the two
+// rosters are the same. `hold` is a new id, for any removals that have to wait.
 pub data Review { previous: read Roster, roster: read Roster, now: Moment, hold: Text }
 
 // Returns the group as it is under `policy`, which may be a new one, and the review's roster.

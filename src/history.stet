@@ -4,7 +4,17 @@ import server/store
 import ./membership { Support }
 
 pub type Change = joined | changed | left
-pub type Cause = roster | edit | confirm | grant | revoke | end_handover | expiry | opening
+
+pub type Cause =
+  | roster
+  | edit
+  | confirm
+  | grant
+  | revoke
+  | end_handover
+  | expiry
+  | opening
+  | departure
 
 pub data Entry is Json {
   seq: Int,

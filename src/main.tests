@@ -106,7 +106,7 @@ test "the server doesn't start if one token has two roles" {
 }
 
 // This covers routes that are added later too.
-test "a reader can't write, and the nightly job can only submit a roster" {
+test "a reader can't write, and the nightly job can only change the roster" {
   set_time_limit(120s)
   access_test.run(with_server, set_up_roles, [
     :shared("/*"),
@@ -121,7 +121,7 @@ fn set_up_roles(name: Str) -> Customer {
     ..set_up_company(name),
     refused: [
       (reader(), "POST PUT PATCH DELETE /*"),
-      (nightly(), "POST PUT PATCH DELETE /* except /roster"),
+      (nightly(), "POST PUT PATCH DELETE /* except /roster /roster/:person"),
     ],
   }
 }

@@ -36,6 +36,8 @@ pub fn submit(people: Str) -> Reply {
   nightly().put("/roster", `{"people":[` + entries.join(",") + "]}")
 }
 
+pub fn take_off(person: Str) -> Reply { nightly().delete("/roster/{person}") }
+
 pub const sales_rule = `{"name":"sales","departments":["Sales"]}`
 
 // `rules` is the items of a JSON list.

@@ -1,6 +1,7 @@
 import server/scenarios { Reply, wait }
 import /src/scenes {
-  admin, members_of, nightly, put_group, reader, sales_rule, submit, support_of, with_server,
+  admin, members_of, nightly, put_group, reader, sales_rule, submit, support_of, take_off,
+  with_server,
 }
 
 with scenarios
@@ -138,5 +139,43 @@ test "a rule's edit earns no handover, even for someone who changes jobs while i
     hold = put_group("crm", "", percent: 25).text_at("hold")
     _ = submit("ann:sales:oslo:2 bo:legal cy:sales di:sales")
     expect confirm_as_admin(hold).json_at("left") == `["ann","bo","cy","di"]`
+  })
+}
+
+test "a departure is held only in a group whose threshold it's over, whoever calls" {
+  caller = each("nightly", "admin")
+  with_group(() => {
+    _ = put_group("vault", sales_rule, percent: 24)
+    report = scenes.client(caller).delete("/roster/di")
+    expect report.json_at("groups.0.left") == `["di"]`
+    expect report.json_at("groups.1.held") == `["di"]`
+    expect members_of("crm") == "ann bo cy" and members_of("vault") == "ann bo cy di"
+    expect take_off("di").status() == 404
+
+    hold = report.text_at("groups.1.hold")
+    expect admin().post("/groups/vault/holds/{hold}/confirm", "").json_at("left") == `["di"]`
+    expect reader().get("/people/di").status() == 404
+  })
+}
+
+test "a departure neither carries out a held removal nor joins its hold" {
+  with_group(() => {
+    first = hold_by("ann:sales bo:sales cy:legal di:legal")
+    expect take_off("di").json_at("groups") == "[]"
+    second = take_off("bo").text_at("groups.0.hold")
+    expect members_of("crm") == "ann bo cy di"
+
+    changes = confirm_as_admin(first)
+    expect changes.json_at("handed_over") == `["cy"]` and changes.json_at("left") == `["di"]`
+    expect confirm_as_admin(second).json_at("left") == `["bo"]`
+  })
+}
+
+test "a held departure earns no handover, even if they're hired into another job" {
+  with_group(() => {
+    _ = take_off("di")
+    hold = take_off("cy").text_at("groups.0.hold")
+    expect submit("ann:sales bo:sales cy:legal").int_at("hired") == 1
+    expect confirm_as_admin(hold).json_at("left") == `["cy"]`
   })
 }

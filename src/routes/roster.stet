@@ -1,4 +1,4 @@
-// The nightly roster.
+// The nightly roster, and departures between nights.
 import error
 import json { Json }
 import server/http { Request, Response }
@@ -15,6 +15,8 @@ pub fn add_routes(edit router: http.Router<Text>) {
   router.with(http.Options { ..limits.bulk, max_body: 32 << 20, memory: 10 << 30 }, large => {
     large.write("PUT /roster", replace_roster)
   })
+
+  router.with(limits.bulk, bulk => bulk.write("DELETE /roster/:person", take_off))
 }
 
 data Person { id: Name, department: Label, location: Label, level: Int }
@@ -63,5 +65,11 @@ fn replace_roster(by: Submitter, request: Request, submission: Submission) -> Re
   roster = request.compute(() => submission.roster())
   recording.write(request, by.caller, :roster, (state, tx) => {
     http.json_of(200, directory.submit_roster(edit state, edit tx, roster))
+  })
+}
+
+fn take_off(by: Submitter, request: Request, person: Name) -> Response {
+  recording.write(request, by.caller, :departure, (state, tx) => {
+    http.json_of(200, error.found(directory.take_off_roster(edit state, edit tx, person)))
   })
 }

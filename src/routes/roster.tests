@@ -1,5 +1,8 @@
-import server/scenarios { anonymous, power_loss, start }
-import /src/scenes { admin, client, nightly, put_group, reader, submit, with_server }
+import server/scenarios { anonymous, power_loss, start, wait }
+import /src/scenes {
+  admin, client, entries, grant_for, history_lines, members_of, nightly, put_group, reader, submit,
+  with_server,
+}
 
 with scenarios
 
@@ -56,5 +59,84 @@ test "only the nightly job or an administrator submits a roster" {
     expect client("stranger").put("/roster", ann).status() == 401
     expect reader().put("/roster", ann).status() == 403
     expect admin().put("/roster", ann).status() == 200
+  })
+}
+
+// Ann, Bo, Cy, Di and Ed are in crm and wiki, which may each lose half of their members.
+fn with_sellers(scene: fn()) {
+  with_server(() => {
+    _ = put_group("crm", `{"name":"sellers","departments":["Sales"]}`, 72, percent: 50)
+    _ = put_group("wiki", `{"name":"staff"}`, 72, percent: 50)
+    _ = submit("ann:sales bo:sales cy:sales di:sales ed:sales")
+    scene()
+  })
+}
+
+// Returns the report of a departure in which `person` left these groups, and nothing else changed.
+fn departure_report(people: Int, person: Str, groups: [Str]) -> directory.RosterReport {
+  changes = groups.map(group => directory.Changes { group, left: [person] })
+  directory.RosterReport { people, hired: 0, transferred: 0, departed: 1, groups: changes }
+}
+
+fn report_in(reply: scenarios.Reply) -> directory.RosterReport {
+  expect reply.status() == 200
+  json.decode<directory.RosterReport>(reply.body)
+}
+
+test "people are taken off between nights, until a roster lists them again" {
+  with_sellers(() => {
+    expect report_in(scenes.take_off("bo")) == departure_report(4, "bo", ["crm", "wiki"])
+    expect reader().get("/people/bo").status() == 404
+    power_loss()
+    start([])
+    expect reader().get("/people/bo").status() == 404
+    expect history_lines("after=10")
+      == ["11 crm bo left departure nightly", "12 wiki bo left departure nightly"]
+    expect entries()[10].at == entries()[11].at
+
+    // Neither a refusal nor that night's roster changes anything.
+    for person in ["bo", "zed", "Ann", ".ann"] { expect scenes.take_off(person).status() == 404 }
+    expect reader().delete("/roster/ann").status() == 403
+    expect anonymous().delete("/roster/ann").status() == 401
+    for group in ["crm", "wiki"] { expect members_of(group) == "ann cy di ed" }
+    night = report_in(submit("ann:sales cy:sales di:sales ed:sales"))
+    expect night.people == 4 and night.departed == 0 and night.groups.is_empty()
+    expect entries().size == 12
+
+    // A handover ends with the job, and doesn't expire later.
+    _ = submit("ann:sales cy:legal di:sales ed:sales")
+    wait(1h)
+    expect report_in(admin().delete("/roster/cy")) == departure_report(3, "cy", ["crm", "wiki"])
+    wait(72h)
+    expect history_lines("after=12") == [
+      "13 crm cy changed roster nightly",
+      "14 crm cy left departure admin",
+      "15 wiki cy left departure admin",
+    ]
+
+    // An exception stays, but doesn't put anyone on the roster.
+    _ = grant_for(365 * 24h, "crm", "di")
+    expect report_in(scenes.take_off("di")) == departure_report(2, "di", ["wiki"])
+    expect history_lines("after=16")
+      == ["17 crm di changed departure nightly", "18 wiki di left departure nightly"]
+    expect entries()[16].supports is [:exception(_)]
+    expect members_of("crm") == "ann di ed"
+    expect reader().get("/groups/crm/members").json_at("members.1.on_roster") == "false"
+    expect scenes.take_off("di").status() == 404
+
+    rehired = report_in(submit("ann:sales bo:sales ed:sales"))
+    expect rehired.hired == 1 and rehired.departed == 0
+    expect rehired.groups.map(it => it.joined) == [["bo"], ["bo"]]
+    expect history_lines("after=18")
+      == ["19 crm bo joined roster nightly", "20 wiki bo joined roster nightly"]
+  })
+}
+
+test "the only person can be taken off when there are no groups" {
+  with_server(() => {
+    _ = submit("ann:sales")
+    expect report_in(scenes.take_off("ann")) == departure_report(0, "ann", [])
+    expect reader().get("/people/ann").status() == 404
+    expect entries().is_empty()
   })
 }
