@@ -40,6 +40,7 @@ type Move = stay | change_department | change_location | change_level | leave_or
 type Action =
   | send_roster([Move; 4])
   | move_one(Who, Move)
+  | take_off(Who)
   | edit_policy(Which, Settings)
   | confirm_hold_of(Which, Who)
   | confirm_all
@@ -210,6 +211,45 @@ fn Model.send_roster(edit self, moves: [Move]) {
   expect member_lists() == before
 }
 
+// A departure touches only that person's seat.
+fn Team.take_off(edit self, who: Int, person: Employee, today: Int, new_hold: Text?) -> Report {
+  if new_hold is some(hold) { expect @used_holds.add(hold) }
+
+  others = @seats[..who] + @seats[who + 1..]
+  staying = others.count(it => it.has_rule and not it.is_held)
+  leaving = others.count(it => it.is_held) + 1
+
+  var report = Report { group: @name }
+  edit seat = @seats[who]
+  if seat.is_held or not (seat.has_rule or today < seat.handover_end) { return report }
+  seat.owed_until = 0
+  if leaving > (staying + leaving) * @settings.threshold / 4 {
+    seat.is_held = true
+    seat.hold = new_hold else "a new id"
+    report.held.push("p{who}")
+    report.hold = seat.hold
+  } else {
+    seat.let_go(person, today)
+    report.add_let_go(who, seat, today)
+  }
+
+  report
+}
+
+fn Model.take_off(edit self, who: Int) {
+  reply = scenes.take_off("p{who}")
+  expect reply.status() == if @staff[who].has_left { 404 } else { 200 }
+  if @staff[who].has_left { return }
+
+  @staff[who].has_left = true
+  expect reply.int_at("people") == @staff.count(it => not it.has_left)
+  reports = json.decode<List<Report>>(reply.json_at("groups"))
+  for edit team in @teams {
+    report = copy reports.first_where(it => it.group == team.name) else Report { group: team.name }
+    expect report == team.take_off(who, @staff[who], @today, report.hold)
+  }
+}
+
 fn member_lists() -> List<Text> {
   Which.all.map(which => copy reader().get("/groups/{which.name}/members").body)
 }
@@ -243,6 +283,7 @@ fn Model.act(edit self, action: Action) {
     :send_roster(moves) => @send_roster(moves)
     :move_one(who, move) =>
       @send_roster(List.filled_by(4, i => if i == who { move } else { :stay }))
+    :take_off(who) => @take_off(who)
     :edit_policy(which, settings) => {
       edit team = @teams[Int(which)]
       threshold = min(team.settings.threshold, settings.threshold)
@@ -319,6 +360,7 @@ fn Model.reasons_from(self, supports: Str) -> List<Reason> {
 fn Action.cause(self) -> Cause {
   match self {
     :send_roster(_) | :move_one(_, _) => :roster
+    :take_off(_) => :departure
     :edit_policy(_, _) => :edit
     :confirm_hold_of(_, _) | :confirm_all => :confirm
     :grant(_, _) => :grant

@@ -4,7 +4,7 @@ import server/access_test { Customer }
 import server/request_search
 import server/scenarios { checkpoint, kill, move_clock, start }
 import ./scenes {
-  admin, entries, grant_for, members_of, nightly, put_group, reader, sales_rule, submit,
+  admin, entries, grant_for, members_of, nightly, put_group, reader, sales_rule, submit, take_off,
   with_server,
 }
 
@@ -58,6 +58,47 @@ test "whatever fails, a roster reaches every group or none, and can be sent agai
     expect entries().size == if is_saved { 12 } else { 8 }
     expect submit(tonight).int_at("groups.size") == if is_saved { 0 } else { 2 }
     expect entries().size == 12
+  })
+}
+
+test "the same person taken off twice at once leaves once" {
+  with_server(() => {
+    set_up("crm")
+    statuses = simulate(only: [], () => tasks.map_index(2, _ => take_off("di").status()))
+    expect statuses.sorted() == [200, 404]
+    expect members_of("crm") == "ann bo cy" and entries().size == 5
+  })
+}
+
+test "departures that race each other and a roster are each applied once" {
+  with_server(() => {
+    _ = put_group("crm", sales_rule)
+    _ = submit(everyone)
+    departed = simulate(only: [], () => tasks.map_index(3, i => {
+      reply = if i == 2 { submit("ann:sales") } else { take_off(["cy", "di"][i]) }
+      if reply.status() == 404 { 0 } else { reply.int_at("departed") }
+    }))
+
+    expect departed.sum() == 3
+    expect members_of("crm") == "ann" and entries().size == 7
+  })
+}
+
+test "whatever fails, a departure reaches every group or none, and can be sent again" {
+  with_server(() => {
+    set_up("crm")
+    set_up("wiki")
+    reply = simulate(() => take_off("di"))
+
+    is_saved = reader().get("/people/di").status() == 404
+    if reply.end is :status(200) { expect is_saved }
+    for group in ["crm", "wiki"] {
+      expect members_of(group) == if is_saved { "ann bo cy" } else { "ann bo cy di" }
+    }
+
+    expect entries().size == if is_saved { 10 } else { 8 }
+    expect take_off("di").status() == if is_saved { 404 } else { 200 }
+    expect entries().size == 10
   })
 }
 
