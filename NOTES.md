@@ -1,7 +1,7 @@
 # Notes
 
 ## Open questions about the spec
-- **Should `DELETE /roster/:person` get past a group's threshold?** Its ticket says that access ends at once, but doesn't lift rule 4. We keep the rule: where the removal is over the threshold, or the person is already held, **they keep that group until an administrator confirms it**, even if an administrator made the call. That's always so for a group's only member, or a threshold of 0. An exemption would let the roster role empty any group, one call at a time.
+- **Should `DELETE /roster/:person` get past a group's threshold?** Its ticket says that access ends at once, but doesn't lift rule 4. We keep the rule: where the removal is over the threshold, or the person is already held, **they keep that group until an administrator confirms it**, even if an administrator made the call. That's so for a threshold of 0, and for a group's only member unless it's 100. An exemption would let the roster role empty any group, one call at a time.
 
 ## Rules that must always hold
 1. Everyone whose job meets a group's rule is in that group.

@@ -144,6 +144,12 @@ try:
     assert seqs(f"group=all-9&person={person_id(PEOPLE - 1)}") == [1_000_000]
     at = page("limit=1")[0]["at"]
     assert len(call("GET", f"/groups/all-9/members?at={at}")["members"]) == PEOPLE
+
+    # One person leaves all ten groups, and nobody else gets an entry.
+    report = call("DELETE", f"/roster/{person_id(64)}")
+    assert report["people"] == PEOPLE - 1
+    assert [group["left"] for group in report["groups"]] == [[person_id(64)]] * 10
+    assert [entry["person"] for entry in page("after=1000000")] == [person_id(64)] * 10
 finally:
     server.kill()
     server.wait()

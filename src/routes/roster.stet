@@ -10,13 +10,18 @@ import /src/staff { Job, Label, Name, Roster }
 import /src/state { database }
 import ./limits
 
+const memory = 10 << 30
+
 pub fn add_routes(edit router: http.Router<Text>) {
   // A roster may add an entry to the history for every membership.
-  router.with(http.Options { ..limits.bulk, max_body: 32 << 20, memory: 10 << 30 }, large => {
+  router.with(http.Options { ..limits.bulk, max_body: 32 << 20, memory }, large => {
     large.write("PUT /roster", replace_roster)
   })
 
-  router.with(limits.bulk, bulk => bulk.write("DELETE /roster/:person", take_off))
+  // A departure may rewrite every group, so it needs room for whatever a roster has saved.
+  router.with(http.Options { ..limits.bulk, memory }, large => {
+    large.write("DELETE /roster/:person", take_off)
+  })
 }
 
 data Person { id: Name, department: Label, location: Label, level: Int }
