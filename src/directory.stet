@@ -6,6 +6,8 @@ import ./policy { Policy }
 import ./staff { Roster }
 import ./state { State, review_skips_no_hold, skips_no_hold }
 
+part proofs/directory
+
 // What one change did to one group. Each list is of people's ids, in order.
 pub data Changes is Json {
   group: Text,
@@ -101,6 +103,25 @@ fn replace_people(edit state: State, previous: Roster, roster: Roster) {
 
 // Takes one person off the saved roster. Returns none if they aren't on it.
 pub fn take_off_roster(edit state: State, edit tx: Tx, person: Str) -> RosterReport? {
+  // It's refused only for someone who isn't on the roster, and then nothing changes.
+  claim (result is none) == ((old state).people.row(person) is none)
+  claim if result is none { identical(state, old state) }
+
+  // It takes away their job and nobody else's, and touches no exception.
+  claim every each: Text {
+    state.people.row(each) == if each == person { none } else { (old state).people.row(each) }
+  }
+
+  claim identical(state.exceptions, old state.exceptions)
+
+  // In each group, everyone else stays as they were, and they're out unless that has to wait.
+  claim if result is not none and (old state).is_settled() {
+    every name: Text { is_departure(old state, state, name, person, tx.now) }
+  }
+
+  claim if (old state).is_settled() { state.is_settled() }
+  claim holds_first(old state, state, tx.now)
+
   if not state.people.has(person) { return none }
   state.people.remove(person)
 
@@ -108,6 +129,18 @@ pub fn take_off_roster(edit state: State, edit tx: Tx, person: Str) -> RosterRep
   roster = saved_roster(state)
   review = Review { previous: roster, roster, now: tx.now, hold: tx.new_id() }
   groups = review_groups(edit state, review, is_repeat: false)
+  prove every name: Text {
+    if (old state).is_settled() { is_departure(old state, state, name, person, review.now) }
+  } by {
+    if (old state).is_settled()
+        and (old state).groups.row(name) is some(was)
+        and state.groups.row(name) is some(group) {
+      prove not roster.has(person)
+      prove every other: Text { other == person or was.reflects(other, roster.get(other)) }
+      review_is_departure(was, group, person, review)
+    }
+  }
+
   RosterReport { people: roster.size, hired: 0, transferred: 0, departed: 1, groups }
 }
 
@@ -115,6 +148,11 @@ fn review_groups(edit state: State, review: Review, is_repeat: Bool) -> List<Cha
   // After a new roster, each saved group is what `Group.reviewed` makes of it.
   claim if not is_repeat {
     every name: Text { is_reviewed(old state, state, name, review) }
+  }
+
+  // This restates what a departure's proof needs of that, without a call that might not return.
+  claim if not is_repeat {
+    every name: Text { follows_roster(old state, state, name, review) }
   }
 
   claim holds_first(old state, state, review.now)
@@ -138,6 +176,12 @@ fn review_groups(edit state: State, review: Review, is_repeat: Bool) -> List<Cha
         is_repeat or is_reviewed(old state, state, each, review)
       } else {
         identical(state.groups.row(each), (old state).groups.row(each))
+      }
+    }
+
+    invariant every each: Text {
+      if not is_repeat and names[..done].has(each) {
+        follows_roster(old state, state, each, review)
       }
     }
 
@@ -260,6 +304,29 @@ spec fn holds_first(before: State, after: State, now: Moment) -> Bool {
   }
 }
 
+spec fn is_departure(before: State, after: State, name: Text, person: Str, now: Moment) -> Bool {
+  was = before.groups.row(name) else return after.groups.row(name) is none
+  after.groups.row(name) is some(group)
+    and differs_only_for(person, was.as_of(now), group)
+    and is_out_or_must_wait(person, was.as_of(now), group)
+}
+
+spec fn differs_only_for(person: Str, before: Group, after: Group) -> Bool {
+  every other: Text {
+    other == person or after.standings.get(other) == before.standings.get(other)
+  }
+}
+
+// Only a hold keeps them: one that they were already in, or one that the threshold calls for.
+spec fn is_out_or_must_wait(person: Str, before: Group, after: Group) -> Bool {
+  standing = after.standings.get(person) else return true
+  staying = before.standings.count((each, was) => each != person and was.status is :matched)
+  leaving = before.standings.count((each, was) => each == person or was.hold() is not none)
+  standing.hold() is not none
+    and (before.standings.get(person) == standing
+      or leaving * 100 > before.policy.max_removal_percent * (leaving + staying))
+}
+
 spec fn all_settled(state: State, roster: Roster) -> Bool {
   every name: Text {
     if state.groups.row(name) is some(group) { group.is_settled(roster) }
@@ -269,6 +336,26 @@ spec fn all_settled(state: State, roster: Roster) -> Bool {
 spec fn is_reviewed(before: State, after: State, name: Text, review: Review) -> Bool {
   was = before.groups.row(name) else return after.groups.row(name) is none
   after.groups.row(name) is some(saved) and next_group(was, review) == saved
+}
+
+spec fn follows_roster(before: State, after: State, name: Text, review: Review) -> Bool {
+  was = before.groups.row(name) else return after.groups.row(name) is none
+  after.groups.row(name) is some(saved) and follows(was.as_of(review.now), saved, review.roster)
+}
+
+// Whether only those whose job `live` doesn't reflect have changed, and whoever isn't on the roster
+// is out unless that has to wait.
+spec fn follows(live: Group, after: Group, roster: Roster) -> Bool {
+  every person: Text {
+    (if live.reflects(person, roster.get(person)) {
+      after.standings.get(person) == live.standings.get(person)
+    })
+      and if not roster.has(person) and after.standings.get(person) is some(standing) {
+        standing.hold() is not none
+          and (live.standings.get(person) == standing
+            or live.would_lose_too_many(live.policy, roster))
+      }
+  }
 }
 
 // This isn't a spec function, so that a proof can take its result as none if the review

@@ -194,6 +194,13 @@ pub fn Group.reviewed(self, policy: Policy, review: Review) -> Group {
   claim result.is_settled(review.roster)
   claim if policy == @policy and @is_settled(review.roster) { result.standings == @standings }
 
+  // Nor does a review change any one person whose job the group already reflects.
+  claim every person: Text {
+    if policy == @policy and @reflects(person, review.roster.get(person)) {
+      result.standings.get(person) == @standings.get(person)
+    }
+  }
+
   matches = policy.matches(review.roster)
   percent = min(@policy.max_removal_percent, policy.max_removal_percent)
   terms = Terms {
