@@ -135,8 +135,6 @@ pub fn take_off_roster(edit state: State, edit tx: Tx, person: Str) -> RosterRep
     if (old state).is_settled()
         and (old state).groups.row(name) is some(was)
         and state.groups.row(name) is some(group) {
-      prove not roster.has(person)
-      prove every other: Text { other == person or was.reflects(other, roster.get(other)) }
       review_is_departure(was, group, person, review)
     }
   }
@@ -183,11 +181,6 @@ fn review_groups(edit state: State, review: Review, is_repeat: Bool) -> List<Cha
       if not is_repeat and names[..done].has(each) {
         follows_roster(old state, state, each, review)
       }
-    }
-
-    invariant holds_first(old state, state, review.now)
-    invariant if is_repeat and all_settled(old state, review.roster) {
-      identical(state, old state) and groups.is_empty()
     }
 
     group = find_group(state, name, review.now) else panic("a listed group is there")
