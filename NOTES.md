@@ -6,7 +6,7 @@
 ## Rules that must always hold
 1. Everyone whose job meets a group's rule is in that group.
 2. Every membership names the rule, exception or handover that supports it, and ends when the last one does.
-3. Submitting the same roster twice changes nothing.
+3. Submitting the same roster twice changes nothing, unless someone it lists was taken off in between, who is then hired again.
 4. Removals beyond a group's threshold never take effect until an administrator confirms them.
 5. Someone who changes jobs keeps their old access for the handover period, and someone who leaves doesn't.
 6. No roster ends an exception, and no exception outlasts its expiry.
