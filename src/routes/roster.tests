@@ -43,6 +43,29 @@ test "case and spacing don't make a transfer" {
   })
 }
 
+// Eight people are in the first of these locations, and one is in each of the others.
+fn sellers_in(locations: [Str]) -> Text {
+  List.filled_by(locations.size + 7, i => "p{i}:sales:{locations[max(i - 7, 0)]}").join(" ")
+}
+
+test "Turkish names are the same in capitals, and other accents still count" {
+  with_server(() => {
+    rule = `{"name":"offices","locations":["Oslo","İzmir","Diyarbakır","Malmö"]}`
+    _ = put_group("crm", rule, handover_hours: 0, percent: 50)
+    expect submit(sellers_in(["Oslo", "İzmir", "Diyarbakır"])).int_at("groups.0.joined.size") == 10
+    for locations in [["OSLO", "İZMİR", "DİYARBAKIR"], ["oslo", "izmir", "DIYARBAKIR"]] {
+      report = submit(sellers_in(locations))
+      expect report.int_at("transferred") == 0 and report.json_at("groups") == "[]"
+      expect entries().size == 10
+    }
+
+    expect reader().get("/groups/crm").json_at("rules.0.locations")
+      == `["oslo","izmir","diyarbakir","malmö"]`
+    report = submit(sellers_in(["oslo", "izmir", "DIYARBAKIR", "IZMIR", "Malmo"]))
+    expect report.int_at("hired") == 2 and report.json_at("groups.0.joined") == `["p10"]`
+  })
+}
+
 test "a roster with one bad entry is refused whole" {
   with_server(() => {
     expect submit("ann:sales bo:sales ann:legal").text_at("field") == "people[2].id"
