@@ -26,10 +26,29 @@ pub Label is FromText {
   misfit = "must be 1 to 200 characters, and not blank"
 
   fn read(text: Str) -> Label? {
-    key = unicode.name_key(text)
+    key = with_one_i(unicode.name_key(text))
     if 1 <= key.char_count() <= 200 { Label { key } } else { none }
   }
 }
+
+const dot_above = '\u{307}'
+
+// Turkish pairs i with İ and ı with I, and a label doesn't say what language it's in, so all four
+// are one letter. `name_key` has already turned I into i, and İ into i with a dot above.
+fn with_one_i(take key: Text) -> Text {
+  if key.is_ascii() { return key }
+  var letters = "", is_on_i = false
+  for c in unicode.nfd(key.replace("ı", "i")).chars {
+    if is_on_i and c == dot_above { continue }
+    is_on_i = c == 'i' or (is_on_i and goes_before_dot(c))
+    letters.push_char(c)
+  }
+
+  unicode.nfc(letters)
+}
+
+// Whether this is a mark that Unicode puts between a letter and its dot, as it does a cedilla.
+fn goes_before_dot(c: Char) -> Bool { unicode.nfd("{dot_above}{c}") != "{dot_above}{c}" }
 
 pub data Job is Json { department: Label, location: Label, level: Int }
 

@@ -24,7 +24,14 @@ fn expect_same_in_any_case(text: Str) {
 
 test "a label is the same in any case, whatever the language" (picks: List<Tricky>) {
   letters = tricky.char_list()
-  expect_same_in_any_case(picks.map(at => "{letters[at]}").join(""))
+  text = picks.map(at => "{letters[at]}").join("")
+  decomposed = unicode.nfd(text)
+  expect Label.read(decomposed) == Label.read(text)
+  expect_same_in_any_case(decomposed)
+
+  // The capital of Greek's iota subscript is a letter. Unless the text is decomposed first, as
+  // Unicode asks, an accent after it moves to that letter, which is more than a change of case.
+  if not decomposed.contains("\u{345}") { expect_same_in_any_case(text) }
 }
 
 test "so is every letter that has a case" {
@@ -32,4 +39,19 @@ test "so is every letter that has a case" {
     letter = Char.of(u32(code)) else continue
     if unicode.is_upper(letter) or unicode.is_lower(letter) { expect_same_in_any_case("{letter}") }
   }
+}
+
+test "i, I, İ and ı are one letter, even under an accent, and no other dot is dropped" {
+  for (text, shown) in [
+    ("iIİı", "iiii"),
+    ("İ\u{301}ı\u{301}", "íí"),
+    ("İ\u{323}", "ị"),
+    ("Żiż", "żiż"),
+    ("í\u{307}", "í\u{307}"),
+    ("Malmö", "malmö"),
+  ] {
+    expect Label.read(text)?.key == shown
+  }
+
+  expect Label.read("İ".repeat(200)) is not none and Label.read("İ".repeat(201)) is none
 }
