@@ -45,6 +45,7 @@
 - A TIME isn't in the future if the history already has an entry that late. `before_history` comes ahead of 404, since a group may have been deleted before the history began.
 - Older data with no group, person or exception in it counts as fresh, so it never gets `before_history`.
 - If the first start on older data is interrupted, the next one finishes the opening, with the first one's time.
+- Someone whom the first start admits, now that i, I, İ and ı are one letter, is treated as if an edit had admitted them, after any expiries that were due. A held move between two such spellings is no longer a move, so it earns no handover.
 - A write's entries have the time at which it began, and are shown once it's saved. So the members at a TIME can still change while a write that began by then is running.
 - After the clock is set back, entries take the last entry's `at` until the clock catches up, even an expiry whose `until` is earlier. Access still goes by the clock.
 - If an expiry is due and can't be saved, a read of the history gets a 5xx. The present member lists still answer.

@@ -142,6 +142,18 @@ pub fn take_off_roster(edit state: State, edit tx: Tx, person: Str) -> RosterRep
   RosterReport { people: roster.size, hired: 0, transferred: 0, departed: 1, groups }
 }
 
+// Admits those whom an older release left out, because it read their labels differently. Both
+// rosters are the saved one, so nobody is a transfer.
+pub fn review_older_data(edit state: State, edit tx: Tx) {
+  claim state.is_settled()
+  claim holds_first(old state, state, tx.now)
+
+  roster = saved_roster(state)
+  review = Review { previous: roster, roster, now: tx.now, hold: tx.new_id() }
+  _ = review_groups(edit state, review, is_repeat: false)
+  state.is_reviewed = true
+}
+
 fn review_groups(edit state: State, review: Review, is_repeat: Bool) -> List<Changes> {
   // After a new roster, each saved group is what `Group.reviewed` makes of it.
   claim if not is_repeat {

@@ -42,7 +42,7 @@ pub fn main() {
   // Check the settings first, since opening the data may upgrade it, and that can't be undone.
   http_config.validate(host)
   with saved_state.Store = saved_state_disk.open(database, store_options) {
-    recording.open_history()
+    recording.open()
     cores.each(config.core_count(port), _ => {
       http.serve(
         host,

@@ -3,7 +3,8 @@
 import tasks
 import server/http { Request, Response }
 import server/rules
-import server/saved_state
+import server/saved_state { Tx }
+import ./directory
 import ./group { Group }
 import ./history { Cause, Event }
 import ./state { Expiry, State, database }
@@ -93,11 +94,25 @@ fn touched_people(before: State, after: State) -> Map<Text, List<Text>> {
   found
 }
 
-// Records the members of data that's older than the history, once. Each group has its own change,
-// since all of them together may not fit in one, so call this before serving any request.
-pub fn open_history() {
-  if database.state().history.is_open { return }
-  for name in database.change(rules.no_caller(), (state, tx) => begin_opening(edit state, tx.now)) {
+// Brings an older release's data up to date, once. That takes several changes, so call this before
+// serving any request. If it's interrupted, the next call goes on from there.
+pub fn open() {
+  if not database.state().history.is_open { open_history() }
+  if database.state().is_reviewed { return }
+  catch_up()
+  database.change(rules.no_caller(), (state, tx) => {
+    expire(edit state, tx.now)
+    before = copy state
+    directory.review_older_data(edit state, edit tx)
+    record_since(edit state, before, Event { at: tx.now, cause: :opening }, tx.now)
+  })
+}
+
+// Records the members of data that's older than the history. Each group has its own change, since
+// all of them together may not fit in one.
+fn open_history() {
+  names = database.change(rules.no_caller(), (state, tx) => begin_opening(edit state, edit tx))
+  for name in names {
     database.change(rules.no_caller(), (state, _) => open_group(edit state, name))
   }
 
@@ -105,25 +120,29 @@ pub fn open_history() {
 }
 
 // Returns the groups that are still to be recorded.
-fn begin_opening(edit state: State, now: Moment) -> List<Text> {
-  claim state.lost_only_expired(old state, now)
-  claim if (old state).is_settled() { state.is_settled() }
-
+fn begin_opening(edit state: State, edit tx: Tx) -> List<Text> {
   if state.groups.size() + state.people.size() + state.exceptions.size() == 0 { return [] }
   if state.history.opened_at is none {
-    // What ran out before the history began gets no entry.
-    loop {
-      invariant state.lost_only_expired(old state, now)
-      invariant if (old state).is_settled() { state.is_settled() }
-
-      expiry = state.first_expiry(now) else break
-      state.clear(expiry, now)
-    }
-
-    state.history.begin_opening(now)
+    // What ran out before the history began gets no entry, and each member gets only one.
+    clear_unrecorded(edit state, tx.now)
+    directory.review_older_data(edit state, edit tx)
+    state.history.begin_opening(tx.now)
   }
 
   state.groups.all().keys().filter(name => not state.history.has_group(name))
+}
+
+fn clear_unrecorded(edit state: State, now: Moment) {
+  claim state.lost_only_expired(old state, now)
+  claim if (old state).is_settled() { state.is_settled() }
+
+  loop {
+    invariant state.lost_only_expired(old state, now)
+    invariant if (old state).is_settled() { state.is_settled() }
+
+    expiry = state.first_expiry(now) else return
+    state.clear(expiry, now)
+  }
 }
 
 fn open_group(edit state: State, name: Str) {

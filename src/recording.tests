@@ -2,9 +2,9 @@ import json
 import settings
 import server/scenarios { kill, move_clock, set_disk_fault, start, wait }
 import server/store
-import ./directory
 import ./main
 import ./membership { Exception }
+import ./older
 import ./policy
 import ./staff
 import ./scenes {
@@ -214,7 +214,11 @@ test "an expiry that falls within a millisecond is read from that moment, with i
     second = Moment.from_seconds(Clock.now().seconds() + 2)
     grant_until(second + 700us, "crm", "cy")
     grant_until(second + 300us, "crm", "di")
+
+    // A scene waits whole milliseconds, so this may stop just short.
     wait(second + 700us - Clock.now())
+    if Clock.now() < second + 700us { wait(1ms) }
+    expect second + 700us <= Clock.now() < second + 1700us
     expect entries("after=4").map(it => (copy it.person, it.at - second))
       == [("di", 300us), ("cy", 700us)]
   })
@@ -304,5 +308,72 @@ test "whatever fails, the first start on older data records its members once" {
 
     stop_for(48h)
     expect history_lines("after=4") == ["5 crm bo left expiry -", "6 wiki bo left expiry -"]
+  })
+}
+
+fn with_older_data(people: Str, has_history: Bool, scene: fn()) {
+  scenarios.run(older.either_release, autostart: false, settings: scenes.tokens, () => {
+    flag = if has_history { "" } else { "NO_HISTORY=1" }
+    expect scenarios.run_command("OLDER='{people}' {flag}").exit_code == 0
+    wait(2h)
+    scene()
+  })
+}
+
+test "whatever fails, the first start admits someone whose label differed by a dot, once" {
+  set_time_limit(120s)
+  with_older_data("ann:İzmir:rule bo:izmir:-", has_history: true, () => {
+    saved_by = Clock.now() - 2h
+    simulate(() => start([]))
+    stop_for(1h)
+    expect scenes.members_of("crm") == "ann bo"
+    expect submit("ann:sales:İzmir bo:sales:izmir").body.trim()
+      == `{"people":2,"hired":0,"transferred":0,"departed":0,"groups":[]}`
+    stop_for(1h)
+
+    expect history_lines() == ["1 crm ann joined roster nightly", "2 crm bo joined opening -"]
+    expect entries()[0].at <= saved_by
+    expect members_at("crm", entries()[0].at) == "ann"
+    expect members_at("crm", entries()[0].at - 1s) == ""
+  })
+}
+
+// Al, Bo and Cy were taken for transfers, and Al's handover ran out before the start.
+const mistaken = "al:İZMİR:1 bo:İZMİR:48 cy:İZMİR:held di:Oslo:48 ed:Oslo:held fi:Oslo:1"
+
+test "the first start takes nothing from anyone, and records earlier expiries first" {
+  with_older_data(mistaken, has_history: true, () => {
+    start([])
+    expect history_lines("after=6") == [
+      "7 crm al left expiry -",
+      "8 crm fi left expiry -",
+      "9 crm al joined opening -",
+      "10 crm bo changed opening -",
+      "11 crm cy changed opening -",
+    ]
+    for person in ["al", "bo", "cy"] {
+      expect support_of("crm", person) == `[{"kind":"rule","rules":["office"]}]`
+    }
+
+    expect support_of("crm", "di") == supports_in(4) and support_of("crm", "ed") == supports_in(5)
+    expect admin().post("/groups/crm/holds/h/confirm", "").json_at("handed_over") == `["ed"]`
+
+    // Bo's handover was only set aside.
+    hold = put_group("crm", "").text_at("hold")
+    _ = admin().post("/groups/crm/holds/{hold}/confirm", "")
+    expect support_of("crm", "bo") == supports_in(2)
+  })
+}
+
+test "data from before the history gets one entry for each member, including the new ones" {
+  with_older_data(mistaken, has_history: false, () => {
+    start([])
+    expect entries().map(it => it.person) == ["al", "bo", "cy", "di", "ed"]
+    for entry in entries() {
+      expect entry.change is :joined and entry.cause is :opening and entry.at == entries()[0].at
+      expect json.encode(entry.supports) == support_of("crm", entry.person)
+    }
+
+    expect support_of("crm", "bo") == `[{"kind":"rule","rules":["office"]}]`
   })
 }

@@ -17,6 +17,8 @@ pub type State {
   pub exceptions: store.Table<(Text, Text), Exception, store.InMemory, ExceptionIndexes> =
     store.Table(),
   pub history: History = History.new(),
+  // Whether the groups have been reviewed since an older release saved them. It told i from ı.
+  pub is_reviewed: Bool = false,
 }
 
 pub State is store.Tables
@@ -130,7 +132,7 @@ pub State is saved_state.Stored {
   // This runs after every change, whichever route or job made it. If a rule is broken, nothing is
   // saved.
   fn rules(before: State, after: State, edit tx: Tx) {
-    State { people, groups, exceptions, history: _ } = after
+    State { people, groups, exceptions, history: _, is_reviewed: _ } = after
 
     tx.guard_rule(
       "a reader never changes the roster",
