@@ -1,56 +1,14 @@
 #!/usr/bin/env python3
 """Takes the built server through a few nights, with the largest roster that it accepts."""
-import json
-import os
-import subprocess
 import time
-import urllib.error
-import urllib.request
 
-PEOPLE = 100_000
+from service import PEOPLE, Server
+
 DEPARTMENTS = 200
 LOCATIONS = 50
-TOKEN = "admin-token-0123456789"
 
-opener = urllib.request.build_opener(urllib.request.ProxyHandler({}))
-
-
-def call(method, path, body=None, status=200):
-    request = urllib.request.Request(
-        os.environ["URL"] + path,
-        method=method,
-        data=None if body is None else json.dumps(body).encode(),
-        headers={"authorization": f"Bearer {TOKEN}", "content-type": "application/json"},
-    )
-    began = time.monotonic()
-    try:
-        reply = opener.open(request, timeout=300)
-    except urllib.error.HTTPError as refusal:
-        reply = refusal
-    text = reply.read()
-    took = time.monotonic() - began
-    if took > 0.25:
-        print(f"{method} {path}: {took:.1f} s", flush=True)
-    assert reply.status == status, (method, path, reply.status, text[:300])
-    return json.loads(text) if text.startswith(b"{") else None
-
-
-def start(data="data"):
-    with open("server.log", "a") as log:
-        server = subprocess.Popen(
-            [os.environ["PROGRAM"]],
-            env={**os.environ, "ADMIN_TOKENS": f"admin:{TOKEN}", "DATA": data},
-            stderr=log,
-        )
-    deadline = time.monotonic() + 120
-    while server.poll() is None and time.monotonic() < deadline:
-        try:
-            call("GET", "/healthz")
-            return server
-        except OSError:
-            time.sleep(0.1)
-    server.kill()
-    raise SystemExit("the server didn't start: " + open("server.log").read()[-2000:])
+server = Server()
+call, size = server.call, server.size
 
 
 def person_id(n):
@@ -75,12 +33,7 @@ def define(group, **conditions):
     call("PUT", f"/groups/{group}", policy, status=201)
 
 
-def size(group):
-    return len(call("GET", f"/groups/{group}/members")["members"])
-
-
-server = start()
-try:
+with server.on("data"):
     define("staff", min_level=1)
     for n in range(DEPARTMENTS):
         define(f"department-{n}", departments=[f"Department {n:070}"])
@@ -103,17 +56,12 @@ try:
     # An empty export removes nobody, and its holds outlast a crash.
     report = call("PUT", "/roster", roster([]))
     assert not any(group["left"] for group in report["groups"])
-    server.kill()
-    server.wait()
-    server = start()
+    server.restart()
     assert size("staff") == PEOPLE - 1
 
     [hold] = [hold for hold in call("GET", "/holds")["holds"] if hold["group"] == "staff"]
     assert call("POST", f"/groups/staff/holds/{hold['hold']}/confirm")["left"] == hold["people"]
     assert (size("staff"), size("everyone")) == (0, PEOPLE)
-finally:
-    server.kill()
-    server.wait()
 
 
 def page(query):
@@ -128,14 +76,11 @@ def seqs(query):
 
 
 # A first roster of a million memberships, and its history after a crash.
-server = start("million")
-try:
+with server.on("million"):
     for n in range(10):
         define(f"all-{n}", min_level=1)
     call("PUT", "/roster", roster(range(PEOPLE)))
-    server.kill()
-    server.wait()
-    server = start("million")
+    server.restart()
 
     assert seqs("") == list(range(1, 1001))
     assert seqs("after=999500") == list(range(999_501, 1_000_001))
@@ -150,6 +95,3 @@ try:
     assert report["people"] == PEOPLE - 1
     assert [group["left"] for group in report["groups"]] == [[person_id(64)]] * 10
     assert [entry["person"] for entry in page("after=1000000")] == [person_id(64)] * 10
-finally:
-    server.kill()
-    server.wait()

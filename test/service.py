@@ -1,0 +1,81 @@
+"""Runs the built server and calls it, for the scripts in this folder."""
+import contextlib
+import http.client
+import json
+import os
+import shutil
+import subprocess
+import time
+
+PEOPLE = 100_000  # the most that a roster may have
+TOKEN = "admin-token-0123456789"
+
+
+class Server:
+    def __init__(self, port_offset=0):
+        self.port = int(os.environ["PORT"]) + port_offset
+
+    @contextlib.contextmanager
+    def on(self, data):
+        """Runs the server on a new data folder."""
+        self.data = data
+        self.start()
+        try:
+            yield
+        finally:
+            self.kill()
+            shutil.rmtree(data)
+
+    def start(self):
+        settings = {"ADMIN_TOKENS": f"admin:{TOKEN}", "DATA": self.data, "PORT": str(self.port)}
+        with open("server.log", "a") as log:
+            self.process = subprocess.Popen(
+                [os.environ["PROGRAM"]],
+                env={**os.environ, **settings},
+                stdout=subprocess.DEVNULL,
+                stderr=log,
+            )
+        deadline = time.monotonic() + 120
+        while self.process.poll() is None and time.monotonic() < deadline:
+            try:
+                return self.call("GET", "/healthz")
+            except OSError:
+                time.sleep(0.1)
+        self.kill()
+        raise SystemExit("the server didn't start: " + open("server.log").read()[-2000:])
+
+    def kill(self):
+        self.process.kill()
+        self.process.wait()
+
+    def restart(self):
+        self.kill()
+        self.start()
+
+    def call(self, method, path, body=None, status=200):
+        headers = {"authorization": f"Bearer {TOKEN}", "content-type": "application/json"}
+        connection = http.client.HTTPConnection("127.0.0.1", self.port, timeout=300)
+        with contextlib.closing(connection):
+            connection.request(method, path, None if body is None else json.dumps(body), headers)
+            reply = connection.getresponse()
+            text = reply.read()
+        assert reply.status == status, (method, path, reply.status, text[:300])
+        return json.loads(text) if text.startswith(b"{") else None
+
+    def define(self, group, rules, percent, hours=72):
+        policy = {"rules": rules, "handover_hours": hours, "max_removal_percent": percent}
+        self.call("PUT", f"/groups/{group}", policy, status=201)
+
+    def submit(self, people):
+        """Returns the changes to each group."""
+        return self.call("PUT", "/roster", {"people": people})["groups"]
+
+    def confirm(self, changes):
+        return self.call("POST", f"/groups/{changes['group']}/holds/{changes['hold']}/confirm")
+
+    def size(self, group):
+        return len(self.call("GET", f"/groups/{group}/members")["members"])
+
+
+def person(id, department="Sales", location="Oslo", level=1):
+    return {"id": id, "department": department, "location": location, "level": level}
