@@ -17,6 +17,7 @@
 11. Taking one person off the roster changes nobody else's job or supports.
 12. A call to take someone off that's refused changes nothing.
 13. Writing a department or a location in another case never changes anyone's memberships.
+14. A roster within README.md's limits is never refused for its size.
 
 ## Other rules
 - A rule's support lasts while its removal is held. The membership names that rule, and the hold that keeps it.

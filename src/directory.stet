@@ -1,12 +1,11 @@
 // The changes that routes make to the stored groups, and what they report.
 import json { Json }
 import server/saved_state { Tx }
-import ./group { Group, Held, Review }
+import ./group { Group, Held, Review, Standing }
 import ./policy { Policy }
 import ./staff { Roster }
-import ./state { State, review_skips_no_hold, skips_no_hold }
-
-part proofs/directory
+import ./state { State }
+import ./threshold { holds_first }
 
 // What one change did to one group. Each list is of people's ids, in order.
 pub data Changes is Json {
@@ -17,17 +16,6 @@ pub data Changes is Json {
   restored: List<Text> = [],  // They were on their way out, and that's been undone.
   held: List<Text> = [],
   hold: Text? = none,  // the id that confirms the removals in `held`
-}
-
-pub fn find_group(state: State, name: Str, now: Moment) -> Group? {
-  claim (result is none) == (state.groups.row(name) is none)
-  claim if state.groups.row(name) is some(saved) and result is some(group) {
-    identical(group, saved.as_of(now))
-      and group.is_live_part_of(saved, now)
-      and group.reflects_as_much_as(saved)
-  }
-
-  state.groups.read(name, group => group.as_of(now))
 }
 
 pub data RosterReport is Json {
@@ -50,12 +38,12 @@ pub fn submit_roster(edit state: State, edit tx: Tx, roster: Roster) -> RosterRe
   claim if (old state).is_settled() { state.is_settled() }
 
   // The roster that's already saved changes no row, and reports no change to a group.
-  claim if (old state).is_settled() and has_roster(old state, roster) {
+  claim if has_roster(old state, roster) {
     identical(state, old state) and result.groups.is_empty()
   }
 
   // Transfers are found by comparing it with the saved roster, and their handovers begin now.
-  claim before review_groups(_, used, _) {
+  claim before review_groups(_, used) {
     has_roster(old state, used.previous) and used.roster == roster and used.now == (old tx).now
   }
 
@@ -65,10 +53,12 @@ pub fn submit_roster(edit state: State, edit tx: Tx, roster: Roster) -> RosterRe
   claim identical(state.exceptions, old state.exceptions)
 
   previous = saved_roster(state)
-  is_repeat = roster == previous
-  if not is_repeat { replace_people(edit state, previous, roster) }
-  review = Review { previous, roster, now: tx.now, hold: tx.new_id() }
-  groups = review_groups(edit state, review, is_repeat)
+  var groups = List<Changes>()
+  if roster != previous {
+    replace_people(edit state, previous, roster)
+    review = Review { previous, roster, now: tx.now, hold: tx.new_id() }
+    groups = review_groups(edit state, review)
+  }
 
   RosterReport {
     people: roster.size,
@@ -115,8 +105,12 @@ pub fn take_off_roster(edit state: State, edit tx: Tx, person: Str) -> RosterRep
   claim identical(state.exceptions, old state.exceptions)
 
   // In each group, everyone else stays as they were, and they're out unless that has to wait.
-  claim if result is not none and (old state).is_settled() {
-    every name: Text { is_departure(old state, state, name, person, tx.now) }
+  claim every key: (Text, Text) {
+    key.1 == person or state.live_standing(key, tx.now) == (old state).live_standing(key, tx.now)
+  }
+
+  claim if result is not none {
+    every name: Text { is_out_or_must_wait(old state, state, name, person) }
   }
 
   claim if (old state).is_settled() { state.is_settled() }
@@ -128,81 +122,34 @@ pub fn take_off_roster(edit state: State, edit tx: Tx, person: Str) -> RosterRep
   // With no old job to compare, a removal that's held can't become a transfer if they're rehired.
   roster = saved_roster(state)
   review = Review { previous: roster, roster, now: tx.now, hold: tx.new_id() }
-  groups = review_groups(edit state, review, is_repeat: false)
-  prove every name: Text {
-    if (old state).is_settled() { is_departure(old state, state, name, person, review.now) }
-  } by {
-    if (old state).is_settled()
-        and (old state).groups.row(name) is some(was)
-        and state.groups.row(name) is some(group) {
-      review_is_departure(was, group, person, review)
-    }
-  }
-
+  groups = review_groups(edit state, review)
   RosterReport { people: roster.size, hired: 0, transferred: 0, departed: 1, groups }
 }
 
 // Admits those whom an older release left out, because it read their labels differently. Both
 // rosters are the saved one, so nobody is a transfer.
 pub fn review_older_data(edit state: State, edit tx: Tx) {
-  claim state.is_settled()
+  claim all_agree(state)
+  claim if (old state).is_settled() { state.is_settled() }
   claim holds_first(old state, state, tx.now)
 
   roster = saved_roster(state)
   review = Review { previous: roster, roster, now: tx.now, hold: tx.new_id() }
-  _ = review_groups(edit state, review, is_repeat: false)
+  _ = review_groups(edit state, review)
   state.is_reviewed = true
 }
 
-fn review_groups(edit state: State, review: Review, is_repeat: Bool) -> List<Changes> {
-  // After a new roster, each saved group is what `Group.reviewed` makes of it.
-  claim if not is_repeat {
-    every name: Text { is_reviewed(old state, state, name, review) }
-  }
-
-  // This restates what a departure's proof needs of that, without a call that might not return.
-  claim if not is_repeat {
-    every name: Text { follows_roster(old state, state, name, review) }
-  }
-
+fn review_groups(edit state: State, review: Review) -> List<Changes> {
+  // Each saved group is what `Group.reviewed` makes of it.
+  claim every name: Text { is_reviewed(old state, state, name, review) }
   claim holds_first(old state, state, review.now)
-  claim if not is_repeat { all_settled(state, review.roster) }
-  claim if is_repeat and all_settled(old state, review.roster) {
-    identical(state, old state) and result.is_empty()
-  }
 
+  before = copy state
   var groups = List<Changes>()
-  names = state.groups.all().keys()
-  for done, name in names {
-    invariant every each: Text { state.groups.row(each) is none or names.has(each) }
-    invariant if not is_repeat {
-      every i in 0..done {
-        state.groups.row(names[i]) is some(group) and group.is_settled(review.roster)
-      }
-    }
-
-    invariant every each: Text {
-      if names[..done].has(each) {
-        is_repeat or is_reviewed(old state, state, each, review)
-      } else {
-        identical(state.groups.row(each), (old state).groups.row(each))
-      }
-    }
-
-    invariant every each: Text {
-      if not is_repeat and names[..done].has(each) {
-        follows_roster(old state, state, each, review)
-      }
-    }
-
-    group = find_group(state, name, review.now) else panic("a listed group is there")
-    reviewed = group.reviewed(group.policy, review)
-    proof review_skips_no_hold(state.groups.row(name) else group, group, reviewed, review)
-
-    // Saving also clears any handovers that have just run out. A new roster has to do that, since
-    // they may not agree with it, but a repeated one leaves the rows as they are.
-    if is_repeat and reviewed == group { continue }
-    changes = save(edit state, name, group, reviewed, review.now)
+  for name in before.policies.all().keys() {
+    saved = before.group(name) else panic("a listed group is there")
+    reviewed = saved.as_of(review.now).reviewed(saved.policy, review)
+    changes = save(edit state, name, saved, reviewed, review.now)
     if changes != (Changes { group: name }) { groups.push(changes) }
   }
 
@@ -220,17 +167,28 @@ pub fn define_group(edit state: State, edit tx: Tx, name: Str, policy: Policy) -
       and has_roster(old state, used.previous)
       and has_roster(old state, used.roster)
       and used.now == (old tx).now
-      and if (old state).groups.row(name) is some(was) { identical(live, was.as_of(used.now)) }
+      and if (old state).group(name) is some(was) { identical(live, was.as_of(used.now)) }
   }
 
-  claim last Group.reviewed returned answer and state.groups.row(name) == answer
+  claim last Group.reviewed returned answer and state.has_group(name, answer)
 
   roster = saved_roster(state)
   review = Review { previous: roster, roster, now: tx.now, hold: tx.new_id() }
-  group = find_group(state, name, tx.now) else Group.new(policy)
-  reviewed = group.reviewed(policy, review)
-  proof review_skips_no_hold(state.groups.row(name) else group, group, reviewed, review)
-  save(edit state, name, group, reviewed, tx.now)
+  saved = state.group(name) else Group.new(policy)
+  reviewed = saved.as_of(tx.now).reviewed(policy, review)
+  state.policies.put(name, policy)
+  save(edit state, name, saved, reviewed, tx.now)
+}
+
+// Returns false if the group still has members, since deleting it would get around its threshold.
+pub fn delete_group(edit state: State, name: Str, now: Moment) -> Bool {
+  claim if (old state).is_settled() { state.is_settled() }
+  claim holds_first(old state, state, now)
+
+  has_exceptions = state.exceptions.all().under(name).values().any(it => it.is_live(now))
+  if has_exceptions or state.standings.rows.count_under(name) > 0 { return false }
+  state.policies.remove(name)
+  true
 }
 
 // Returns none unless the group has such a hold.
@@ -238,60 +196,91 @@ pub fn confirm_hold(edit state: State, name: Str, hold: Str, now: Moment) -> Cha
   claim if (old state).is_settled() { state.is_settled() }
   claim holds_first(old state, state, now)
 
-  // A hold can be confirmed for as long as anyone is in it, and that's saved.
-  claim if (old state).groups.row(name) is some(was) {
-    (result is not none) == any _, it in was.standings { it.is_live(now) and it.hold() == hold }
-  }
-
-  claim if result is none {
-    identical(state, old state)
-  } else {
-    (old state).groups.row(name) is some(was)
-      and state.groups.row(name) == was.as_of(now).confirmed(hold, saved_roster(old state), now)
-  }
-
-  group = try find_group(state, name, now)
-  if not group.standings.any((_, standing) => standing.hold() == hold) { return none }
-  save(edit state, name, group, group.confirmed(hold, saved_roster(state), now), now)
-}
-
-fn save(edit state: State, name: Str, before: Group, take after: Group, now: Moment) -> Changes {
-  claim state.groups.row(name) is some(saved)
-    and saved == old after
-    and saved.reflects_as_much_as(old after)
-  claim every other: Text {
-    other == name or identical(state.groups.row(other), (old state).groups.row(other))
-  }
-
-  claim if (old state).groups.row(name) is some(was) and skips_no_hold(was, old after, now) {
-    state.groups.row(name) is some(saved) and skips_no_hold(was, saved, now)
-  }
-
-  changes = changes_to(state, name, before, after, now)
-  is_saved = state.groups.read(name, saved => saved == after) else false
-  if not is_saved { state.groups.put(name, after) }
-  changes
-}
-
-fn changes_to(state: State, name: Str, before: Group, after: Group, now: Moment) -> Changes {
-  var changes = Changes { group: name }
-  for person in group.changed_people(before, after) {
-    match (before.standings.get(person)?.status, after.standings.get(person)?.status) {
-      (none, _) | (_, none) if state.has_exception(name, person, now) => {}  // They're in anyway.
-      (none, _) => changes.joined.push(person)
-      (_, none) => changes.left.push(person)
-      (some(:matched), some(:matched)) => {}  // Only their rules differ.
-      (_, some(:matched)) | (some(:held_handover(_, _)), some(:handover(_))) =>
-        changes.restored.push(person)
-      (_, some(:handover(_))) => changes.handed_over.push(person)
-      (_, some(:held(Held { hold, .. }) | :held_handover(_, hold))) => {
-        changes.held.push(person)
-        changes.hold = hold
-      }
+  // A hold can be confirmed for as long as anyone is in it.
+  claim if (old state).policies.row(name) is not none {
+    (result is not none) == any person: Text {
+      (old state).live_standing((name, person), now)?.hold() == hold
     }
   }
 
+  // What's saved is that each person in it is let go, and nobody else.
+  claim if result is none { identical(state, old state) }
+  claim every key: (Text, Text) {
+    if key.0 == name and (old state).live_standing(key, now) is some(was) and was.hold() == hold {
+      result is none
+        or group.is_confirmed(was, state.standings.row(key), state.people.row(key.1), now)
+    } else {
+      state.live_standing(key, now) == (old state).live_standing(key, now)
+    }
+  }
+
+  saved = try state.group(name)
+  live = saved.as_of(now)
+  if not live.standings.any((_, standing) => standing.hold() == hold) { return none }
+  save(edit state, name, saved, live.confirmed(hold, saved_roster(state), now), now)
+}
+
+// Returns false if the person isn't in a handover.
+pub fn end_handover(edit state: State, name: Str, person: Str, now: Moment) -> Bool {
+  claim if (old state).is_settled() { state.is_settled() }
+  claim holds_first(old state, state, now)
+
+  // It ends that person's handover, and nothing else.
+  claim result == ((old state).live_standing((name, person), now)?.ends_at() is not none)
+  claim every key: (Text, Text) {
+    state.standings.row(key)
+      == if result and key == (name, person) { none } else { (old state).standings.row(key) }
+  }
+
+  standing = state.standings.get(name, person) else return false
+  if standing.ends_at() is none or not standing.is_live(now) { return false }
+  state.standings.save(name, [person], Map())
+  true
+}
+
+// Saves the standings that differ, and reports them.
+fn save(edit state: State, name: Str, before: Group, after: Group, now: Moment) -> Changes {
+  claim every key: (Text, Text) {
+    if key.0 == name and before.standings.get(key.1) != after.standings.get(key.1) {
+      state.standings.row(key) == after.standings.get(key.1)
+    } else {
+      state.standings.row(key) == (old state).standings.row(key)
+    }
+  }
+
+  people = group.changed_people(before, after)
+  state.standings.save(name, people, after.standings)
+
+  var changes = Changes { group: name }
+  for person in people {
+    changes.add(state, person, before.standings.get(person), after.standings.get(person), now)
+  }
+
   changes
+}
+
+fn Changes.add(
+  edit self,
+  state: State,
+  person: Str,
+  was: read Standing?,
+  standing: read Standing?,
+  now: Moment,
+) {
+  status = if was is some(saved) and saved.is_live(now) { some(saved.status) } else { none }
+  match (status, standing?.status) {
+    (none, none) => {}  // Their handover had run out.
+    (none, _) | (_, none) if state.has_exception(@group, person, now) => {}  // They're in anyway.
+    (none, _) => @joined.push(person)
+    (_, none) => @left.push(person)
+    (some(:matched), some(:matched)) => {}  // Only their rules differ.
+    (_, some(:matched)) | (some(:held_handover(_, _)), some(:handover(_))) => @restored.push(person)
+    (_, some(:handover(_))) => @handed_over.push(person)
+    (_, some(:held(Held { hold, .. }) | :held_handover(_, hold))) => {
+      @held.push(person)
+      @hold = hold
+    }
+  }
 }
 
 // The rest is terms for the claims above.
@@ -300,71 +289,36 @@ spec fn has_roster(state: State, roster: Roster) -> Bool {
   every person: Text { state.people.row(person) == roster.get(person) }
 }
 
-// Whether every group is still there, and none has lost more than its threshold without a hold.
-spec fn holds_first(before: State, after: State, now: Moment) -> Bool {
-  every name: Text {
-    if before.groups.row(name) is some(was) {
-      after.groups.row(name) is some(group) and skips_no_hold(was, group, now)
+// Only a hold keeps them: one that they were already in, or one that the threshold calls for.
+spec fn is_out_or_must_wait(before: State, after: State, name: Text, person: Text) -> Bool {
+  standing = after.standings.row((name, person)) else return true
+  every was: Group {
+    if before.has_group(name, was) {
+      staying = was.standings.count((each, it) => each != person and it.status is :matched)
+      leaving = was.standings.count((each, it) => each == person or it.hold() is not none)
+      standing.hold() is not none
+        and (was.standings.get(person) == standing
+          or leaving * 100 > was.policy.max_removal_percent * (leaving + staying))
     }
   }
 }
 
-spec fn is_departure(before: State, after: State, name: Text, person: Str, now: Moment) -> Bool {
-  was = before.groups.row(name) else return after.groups.row(name) is none
-  after.groups.row(name) is some(group)
-    and differs_only_for(person, was.as_of(now), group)
-    and is_out_or_must_wait(person, was.as_of(now), group)
-}
-
-spec fn differs_only_for(person: Str, before: Group, after: Group) -> Bool {
-  every other: Text {
-    other == person or after.standings.get(other) == before.standings.get(other)
-  }
-}
-
-// Only a hold keeps them: one that they were already in, or one that the threshold calls for.
-spec fn is_out_or_must_wait(person: Str, before: Group, after: Group) -> Bool {
-  standing = after.standings.get(person) else return true
-  staying = before.standings.count((each, was) => each != person and was.status is :matched)
-  leaving = before.standings.count((each, was) => each == person or was.hold() is not none)
-  standing.hold() is not none
-    and (before.standings.get(person) == standing
-      or leaving * 100 > before.policy.max_removal_percent * (leaving + staying))
-}
-
-spec fn all_settled(state: State, roster: Roster) -> Bool {
-  every name: Text {
-    if state.groups.row(name) is some(group) { group.is_settled(roster) }
+spec fn all_agree(state: State) -> Bool {
+  every key: (Text, Text) {
+    if state.policies.row(key.0) is some(policy) {
+      group.reflects(state.standings.row(key), policy, state.people.row(key.1))
+    }
   }
 }
 
 spec fn is_reviewed(before: State, after: State, name: Text, review: Review) -> Bool {
-  was = before.groups.row(name) else return after.groups.row(name) is none
-  after.groups.row(name) is some(saved) and next_group(was, review) == saved
-}
-
-spec fn follows_roster(before: State, after: State, name: Text, review: Review) -> Bool {
-  was = before.groups.row(name) else return after.groups.row(name) is none
-  after.groups.row(name) is some(saved) and follows(was.as_of(review.now), saved, review.roster)
-}
-
-// Whether only those whose job `live` doesn't reflect have changed, and whoever isn't on the roster
-// is out unless that has to wait.
-spec fn follows(live: Group, after: Group, roster: Roster) -> Bool {
-  every person: Text {
-    (if live.reflects(person, roster.get(person)) {
-      after.standings.get(person) == live.standings.get(person)
-    })
-      and if not roster.has(person) and after.standings.get(person) is some(standing) {
-        standing.hold() is not none
-          and (live.standings.get(person) == standing
-            or live.would_lose_too_many(live.policy, roster))
-      }
-  }
+  before.policies.row(name) is none
+    or (next_group(before, name, review) is some(group) and after.has_group(name, group))
 }
 
 // This isn't a spec function, so that a proof can take its result as none if the review
 // doesn't return.
-fn next_group(was: Group, review: Review) -> Group? {
-  was.as_of(review.now).reviewed(was.policy, review)
+fn next_group(state: State, name: Str, review: Review) -> Group? {
+  saved = try state.group(name)
+  saved.as_of(review.now).reviewed(saved.policy, review)
 }

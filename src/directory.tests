@@ -484,13 +484,13 @@ test "a new roster clears a handover that has run out, but the same roster saves
   _ = define_group(edit state, edit tx, "crm", policy)
   _ = submit_roster(edit state, edit tx, Map.of_pairs([("ann", seller)]))
   _ = submit_roster(edit state, edit tx, Map.of_pairs([("ann", lawyer)]))
-  saved = state.groups.get("crm")
+  saved = state.group("crm")
 
   tx = saved_state.fake_tx("admin", Moment.epoch() + 49h)
   _ = submit_roster(edit state, edit tx, Map.of_pairs([("ann", lawyer)]))
-  expect state.groups.get("crm") == saved
+  expect state.group("crm") == saved
 
   // If her handover stayed saved after she left, setting the clock back would let her in again.
   expect submit_roster(edit state, edit tx, Roster()).groups.is_empty()
-  expect find_group(state, "crm", Moment.epoch()) == Group.new(policy)
+  expect state.group("crm") == Group.new(policy)
 }

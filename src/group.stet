@@ -1,6 +1,4 @@
-// A group, and who its rules have put in it. Only this module changes either, so that the two can't
-// drift apart.
-import server/store
+// Who a group's rules have put in it, and how that changes.
 import ./policy { Percent, Policy, RuleNames }
 import ./staff { Job, Roster }
 
@@ -43,14 +41,21 @@ pub fn Standing.hold(self) -> Text? {
 
 pub fn Standing.is_live(self, now: Moment) -> Bool { now < (@ends_at() else return true) }
 
-pub type Group {
-  pub readonly policy: Policy,
-  pub readonly standings: Map<Text, Standing> = Map(),  // by person
+// A group as it's worked out. The store keeps each standing in a row of its own.
+pub data Group {
+  policy: Policy,
+  standings: Map<Text, Standing> = Map(),  // by person
 }
 
-pub Group is store.Row
-
 pub fn Group.new(take policy: Policy) -> Group { Group { policy } }
+
+// How many of a group's members a rule admits, and how many are waiting in a hold.
+pub data Headcount { matched: Int = 0, held: Int = 0 }
+
+pub fn Headcount.replace(edit self, was: read Standing?, standing: read Standing?) {
+  @matched += Int(standing?.status is some(:matched)) - Int(was?.status is some(:matched))
+  @held += Int(standing?.hold() is not none) - Int(was?.hold() is not none)
+}
 
 // What a group is reviewed against. For an edit or a departure, which transfer nobody, the two
 // rosters are the same. `hold` is a new id, for any removals that have to wait.
@@ -196,7 +201,7 @@ pub fn Group.reviewed(self, policy: Policy, review: Review) -> Group {
 
   // Nor does a review change any one person whose job the group already reflects.
   claim every person: Text {
-    if policy == @policy and @reflects(person, review.roster.get(person)) {
+    if policy == @policy and reflects(@standings.get(person), policy, review.roster.get(person)) {
       result.standings.get(person) == @standings.get(person)
     }
   }
@@ -335,22 +340,14 @@ spec fn is_reprieve(was: Standing, standing: Standing) -> Bool {
 
 // Whether the group already reflects this roster.
 pub spec fn Group.is_settled(self, roster: Roster) -> Bool {
-  every person: Text { @reflects(person, roster.get(person)) }
+  every person: Text {
+    reflects(@standings.get(person), @policy, roster.get(person))
+  }
 }
 
 // The same for one person, whose job is none if they aren't on the roster.
-pub spec fn Group.reflects(self, person: Text, job: Job?) -> Bool {
-  standing = @standings.get(person) else return not @policy.admits(job)
-  suits(standing, @policy, job)
-}
-
-// Whether this group reflects every roster that `earlier` does.
-pub spec fn Group.reflects_as_much_as(self, earlier: Group) -> Bool {
-  every person: Text {
-    every job: Job? {
-      if earlier.reflects(person, job) { @reflects(person, job) }
-    }
-  }
+pub spec fn reflects(standing: Standing?, policy: Policy, job: Job?) -> Bool {
+  if standing is some(own) { suits(own, policy, job) } else { not policy.admits(job) }
 }
 
 spec fn suits(standing: Standing, policy: Policy, current_job: Job?) -> Bool {
@@ -426,12 +423,7 @@ pub fn Group.confirmed(self, hold: Str, roster: Roster, now: Moment) -> Group {
   // Those on the roster get what's left of any handover, and the rest get nothing.
   claim every person, was in @standings {
     if was.hold() == hold {
-      if was.status is :held(held) and roster.get(person) is some(job) {
-        earned_until = if held.old_job != job { held.handover_until } else { now }
-        is_released(was, result.standings.get(person), earned_until, now)
-      } else {
-        not result.standings.has(person)
-      }
+      is_confirmed(was, result.standings.get(person), roster.get(person), now)
     }
   }
 
@@ -448,6 +440,14 @@ pub fn Group.confirmed(self, hold: Str, roster: Roster, now: Moment) -> Group {
   }
 
   Group { policy: @policy, standings }
+}
+
+pub spec fn is_confirmed(was: Standing, standing: Standing?, job: Job?, now: Moment) -> Bool {
+  if was.status is :held(held) and job is not none {
+    is_released(was, standing, if held.old_job != job { held.handover_until } else { now }, now)
+  } else {
+    standing is none
+  }
 }
 
 // Returns what's left to someone once their removal takes effect.
@@ -480,7 +480,6 @@ pub fn Group.as_of(self, now: Moment) -> Group {
   }
 
   claim result.is_live_part_of(self, now)
-  claim result.reflects_as_much_as(self)
 
   Group { policy: @policy, standings: @standings.filter((_, standing) => standing.is_live(now)) }
 }
@@ -490,42 +489,19 @@ pub spec fn Group.is_live_part_of(self, whole: Group, now: Moment) -> Bool {
     and @standings.entry_list() == whole.standings.entry_list().filter(it => it.value.is_live(now))
 }
 
-pub fn Group.next_expiry(self) -> Moment? {
-  @standings.filter_map((_, standing) => standing.ends_at()).min()
-}
-
-// Returns false if the person isn't in a handover.
-pub fn Group.end_handover(edit self, person: Str) -> Bool {
-  claim @policy == old @policy
-
-  // It ends that person's handover, and nothing else.
-  claim result == ((old @standings).get(person) is some(was) and was.ends_at() is not none)
-  claim every each: Text {
-    @standings.get(each)
-      == if result and each == person { none } else { (old @standings).get(each) }
+// Returns those whose standing differs, in order.
+pub fn changed_people(before: Group, after: Group) -> List<Text> {
+  claim every person: Text {
+    result.has(person) == (before.standings.get(person) != after.standings.get(person))
   }
 
-  claim @reflects_as_much_as(old self)
-
-  standing = @standings.get(person) else return false
-  if standing.ends_at() is none { return false }
-  @standings.swap_remove(person)
-  true
-}
-
-// Returns those whose standing differs, in order. A group that doesn't exist has nobody in it.
-pub fn changed_people(before: read Group?, after: read Group?) -> List<Text> {
   var people = List<Text>()
-  if before is some(earlier) {
-    for person, standing in earlier.standings {
-      if after?.standings.get(person) != standing { people.push(person) }
-    }
+  for person, standing in before.standings {
+    if after.standings.get(person) != standing { people.push(person) }
   }
 
-  if after is some(later) {
-    for person, _ in later.standings {
-      if before?.standings.get(person) is none { people.push(person) }
-    }
+  for person, _ in after.standings {
+    if not before.standings.has(person) { people.push(person) }
   }
 
   people.sort()

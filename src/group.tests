@@ -1,11 +1,6 @@
 import json
 import ./policy { Rule }
 
-// Returns any group at all, for the tests of what may be saved.
-pub fn forged(take policy: Policy, take standings: Map<Text, Standing>) -> Group {
-  Group { policy, standings }
-}
-
 type Level = Int where 1 <= it <= 3
 type Days = Int where 0 <= it <= 3
 

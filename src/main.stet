@@ -36,8 +36,9 @@ pub fn main() {
   tokens = access.tokens_from_env()
   http_config = http.Config { max_body: 65_536, logged_params: ["name", "person", "hold"] }
 
-  // A roster is one change, however many groups it touches, so that it's never half applied.
-  store_options = saved_state.Options { max_change_bytes: 3 << 30 }
+  // A roster is one change, however many groups it touches, so that it's never half applied. Its
+  // route's memory is the only limit on its size.
+  store_options = saved_state.Options { max_change_bytes: system.no_limit }
 
   // Check the settings first, since opening the data may upgrade it, and that can't be undone.
   http_config.validate(host)

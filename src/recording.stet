@@ -5,8 +5,8 @@ import server/http { Request, Response }
 import server/rules
 import server/saved_state { Tx }
 import ./directory
-import ./group { Group }
-import ./history { Cause, Event }
+import ./history { Cause, Effect, Event }
+import ./membership
 import ./state { Expiry, State, database }
 
 // Makes a route's change as `database.write` does, after any expiries that came before it.
@@ -60,43 +60,46 @@ pub fn expire(edit state: State, now: Moment, last: Expiry? = none, enough: Int?
 
 // Records how the members at the event differ from those that `before` had at the time `since`.
 fn record_since(edit state: State, before: State, event: Event, since: Moment) {
-  touched = touched_people(before, state)
-  groups = touched.keys().sorted().map(name => {
-    effects = touched[name].filter_map(person => {
-      was = before.supports_of(name, person, since)
-      history.effect_on(person, was, state.supports_of(name, person, event.at))
-    })
-
-    (name, effects)
-  })
-
-  state.history.record(event, groups)
-}
-
-// Returns those whose standing or exception was edited, in order, under their group's name.
-fn touched_people(before: State, after: State) -> Map<Text, List<Text>> {
-  var found = Map<Text, List<Text>>()
-  _ = after.groups.all_changes(before.groups, (name, was, now) => {
-    found[name] = group.changed_people(was, now)
+  var groups = Map<Text, List<Effect>>()
+  _ = state.standings.rows.all_changes(before.standings.rows, (key, was, standing) => {
+    effect = history.effect_on(
+      key.1,
+      membership.supports(was, before.exceptions.get(key), since),
+      membership.supports(standing, state.exceptions.get(key), event.at),
+    )
+    if effect is some(found) { groups.get_or_insert(key.0, []).push(found) }
     true
   })
 
-  _ = after.exceptions.all_changes(before.exceptions, ((name, person), _, _) => {
-    found.get_or_insert(name, []).push(person)
+  _ = state.exceptions.all_changes(before.exceptions, (key, was, exception) => {
+    standing = state.standings.rows.get(key)
+    if standing != before.standings.rows.get(key) { return true }  // That was compared above.
+    effect = history.effect_on(
+      key.1,
+      membership.supports(standing, was, since),
+      membership.supports(standing, exception, event.at),
+    )
+    if effect is some(found) { groups.get_or_insert(key.0, []).push(found) }
     true
   })
 
-  for _, edit people in found {
-    people.sort()
-    people.dedup()
+  var in_order = List<(Text, List<Effect>)>()
+  for name in groups.keys().sorted() {
+    var effects = groups.swap_remove(name) else panic("a listed group is there")
+    effects.sort_by(effect => effect.person[..])
+    in_order.push((name, effects))
   }
 
-  found
+  state.history.record(event, in_order)
 }
 
 // Brings an older release's data up to date, once. That takes several changes, so call this before
 // serving any request. If it's interrupted, the next call goes on from there.
 pub fn open() {
+  for name in database.state().older_groups.all().keys() {
+    database.change(rules.no_caller(), (state, _) => state.move_older_group(name))
+  }
+
   if not database.state().history.is_open { open_history() }
   if database.state().is_reviewed { return }
   catch_up()
@@ -121,7 +124,7 @@ fn open_history() {
 
 // Returns the groups that are still to be recorded.
 fn begin_opening(edit state: State, edit tx: Tx) -> List<Text> {
-  if state.groups.size() + state.people.size() + state.exceptions.size() == 0 { return [] }
+  if state.policies.size() + state.people.size() + state.exceptions.size() == 0 { return [] }
   if state.history.opened_at is none {
     // What ran out before the history began gets no entry, and each member gets only one.
     clear_unrecorded(edit state, tx.now)
@@ -129,7 +132,7 @@ fn begin_opening(edit state: State, edit tx: Tx) -> List<Text> {
     state.history.begin_opening(tx.now)
   }
 
-  state.groups.all().keys().filter(name => not state.history.has_group(name))
+  state.policies.all().keys().filter(name => not state.history.has_group(name))
 }
 
 fn clear_unrecorded(edit state: State, now: Moment) {

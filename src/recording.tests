@@ -11,6 +11,7 @@ import ./scenes {
   admin, entries, grant_for, history_lines, list_at, members_at, put_group, reader, sales_rule,
   submit, support_of, with_server,
 }
+import ./group
 
 with scenarios
 
@@ -266,13 +267,14 @@ fn save_older_data() {
   }
 
   _ = directory.submit_roster(edit made, edit tx, Map.of_pairs([("ann", seller), ("bo", lawyer)]))
-  (people, groups) = (made.people.all().to_list(), made.groups.all().to_list())
+  (people, groups) =
+    (made.people.all().to_list(), made.policies.all().keys().map(name => (name, made.group(name))))
   exception = Exception { reason: "audit", granted_by: "admin", until: tx.now + 1h }
 
   with saved_state.Store = older_database.open() {
     older_database.change(rules.no_caller(), (older, _) => {
       for (id, job) in people { older.people.put(id, job) }
-      for (name, row) in groups { older.groups.put(name, row) }
+      for (name, row) in groups { older.groups.put(name, row else panic("it was defined")) }
       older.exceptions.put(("crm", "cy"), exception)
     })
   }

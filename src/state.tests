@@ -3,6 +3,7 @@
 import json
 import ./group { Held, Review }
 import ./policy { Percent, Policy, Rule }
+import ./threshold { Who }
 
 const today = Moment.epoch()
 
@@ -23,10 +24,19 @@ fn with_staff(before: Group, people: Str) -> Group {
   before.reviewed(before.policy, Review { previous: roster, roster, now: today, hold: "hold" })
 }
 
+// Replaces the group, or deletes it, without any of the checks that a route makes.
+fn State.put_crm(edit self, group: Group?) {
+  @standings.save("crm", @standings.of_group("crm").keys(), Map())
+  @policies.remove("crm")
+  kept = group else return
+  @policies.put("crm", kept.policy)
+  @standings.save("crm", kept.standings.keys(), kept.standings)
+}
+
 // The group may lose half of its members. Bo, Cy and Di are held, and Ed has an exception.
 fn is_allowed(role: Int, change: fn(edit State), now: Moment = today) -> Bool {
   var before = State {}
-  before.groups.put("crm", with_staff(with_staff(for_all_staff(50), "ann bo cy di"), "ann"))
+  before.put_crm(with_staff(with_staff(for_all_staff(50), "ann bo cy di"), "ann"))
   before.exceptions.put(("crm", "ed"), Exception {
     reason: "audit",
     granted_by: "admin",
@@ -51,18 +61,18 @@ test "a reader never changes the roster" {
 
 test "only an administrator changes a policy" {
   looser = with_staff(for_all_staff(100), "ann bo cy di")
-  expect needs_admin(state => state.groups.put("crm", looser))
+  expect needs_admin(state => state.put_crm(looser))
 }
 
 test "only an administrator removes even one held member" {
   without_di = with_staff(for_all_staff(50), "ann bo cy")
-  expect needs_admin(state => state.groups.put("crm", without_di))
+  expect needs_admin(state => state.put_crm(without_di))
 }
 
 test "removals beyond the threshold need confirming" {
   full = with_staff(for_all_staff(50), "ann bo cy di")
-  expect needs_no_confirmation(full, with_staff(for_all_staff(50), "ann bo"), today)
-  expect not needs_no_confirmation(full, with_staff(for_all_staff(50), "ann"), today)
+  expect who_may_save(full, with_staff(for_all_staff(50), "ann bo")) == :anyone
+  expect who_may_save(full, with_staff(for_all_staff(50), "ann")) == :nobody
 }
 
 // Builds a group that may lose half of its members, whether or not a route could. Each letter is
@@ -84,16 +94,14 @@ fn group_of(letters: Str, percent: Percent = 50) -> Group {
     }
   }
 
-  group.forged(for_all_staff(percent).policy, standings)
+  Group { policy: for_all_staff(percent).policy, standings }
 }
-
-type Who = anyone | administrator | nobody
 
 fn who_may_save(was: Group, group: Group?) -> Who {
   var before = State {}
-  before.groups.put("crm", was)
+  before.put_crm(was)
   var after = copy before
-  if group is some(kept) { after.groups.put("crm", kept) } else { after.groups.remove("crm") }
+  after.put_crm(group)
   for (role, who) in [(access.submitter, Who.anyone), (access.admin, :administrator)] {
     var tx = saved_state.fake_tx("someone", today, role)
     saved_state.run_rules(before, after, edit tx)
@@ -137,6 +145,7 @@ test "neither a new threshold nor deleting the group gets around the threshold" 
   expect who_may_save(group_of("mmmm"), group_of("mm--", percent: 25)) == :nobody
   expect who_may_save(group_of(each("m", "w", "h")), none) == :nobody
   expect who_may_save(group_of("x"), none) == :administrator
+  expect not is_allowed(access.admin, state => state.policies.remove("crm"))
 }
 
 test "only an administrator changes an exception before it expires" {

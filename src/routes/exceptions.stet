@@ -31,7 +31,7 @@ data Grant is Json { reason: Reason, until: Until }
 
 fn grant(by: Admin, request: Request, name: Name, person: Name, wanted: Grant) -> Response {
   recording.write(request, by.caller, :grant, (state, tx) => {
-    if not state.groups.has(name) { fail error.not_found() }
+    if not state.policies.has(name) { fail error.not_found() }
     if wanted.until <= tx.now {
       fail error.with_field(
         error.bad_request("That time has passed.", code: "in_the_past"),

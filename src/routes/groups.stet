@@ -15,6 +15,7 @@ pub fn add_routes(edit router: http.Router<Text>) {
   router.read("GET /groups", list)
   router.read("GET /groups/:name", show)
   router.with(limits.bulk, bulk => {
+    // allow(mass-assignment): an administrator writes the whole policy
     bulk.write("PUT /groups/:name", define)
     bulk.write("DELETE /groups/:name", delete)
   })
@@ -25,13 +26,12 @@ data Groups is Json { groups: List<GroupView> }
 
 fn list(_: Reader, request: Request) -> Groups {
   database.read(request, state => Groups {
-    groups: state.groups.all()
-      .map(row => GroupView { group: row.key(), policy: row.read(group => group.policy) }),
+    groups: state.policies.all().map(row => GroupView { group: row.key(), policy: row.value() }),
   })
 }
 
 fn show(_: Reader, request: Request, name: Name) -> Policy {
-  error.found(database.read(request, state => state.groups.read(name, group => group.policy)))
+  error.found(database.read(request, state => state.policies.get(name)))
 }
 
 fn refusal(bad: BadRule) -> error.Error {
@@ -46,21 +46,18 @@ fn refusal(bad: BadRule) -> error.Error {
 fn define(by: Admin, request: Request, name: Name, policy: Policy) -> Response {
   policy.validate() catch bad { fail refusal(bad) }
   recording.write(request, by.caller, :edit, (state, tx) => {
-    status: u16 = if state.groups.has(name) { 200 } else { 201 }
+    status: u16 = if state.policies.has(name) { 200 } else { 201 }
     http.json_of(status, directory.define_group(edit state, edit tx, name, policy))
   })
 }
 
 fn delete(by: Admin, request: Request, name: Name) -> Response {
   recording.write(request, by.caller, :edit, (state, tx) => {
-    // Deleting a group with members would be a way around its threshold.
-    group = error.found(directory.find_group(state, name, tx.now))
-    has_exceptions = state.exceptions.all().under(name).values().any(it => it.is_live(tx.now))
-    if has_exceptions or not group.standings.is_empty() {
+    if not state.policies.has(name) { fail error.not_found() }
+    if not directory.delete_group(edit state, name, tx.now) {
       fail error.conflict("The group still has members.", code: "not_empty")
     }
 
-    state.groups.remove(name)
     http.empty(204)
   })
 }

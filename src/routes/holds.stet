@@ -6,10 +6,9 @@ import server/http { Request, Response }
 import server/verbs { Verbs }
 import /src/access { Admin, Reader }
 import /src/directory
-import /src/group { Group }
 import /src/recording
 import /src/staff { Name }
-import /src/state { database }
+import /src/state { State, database }
 import ./limits
 
 pub fn add_routes(edit router: http.Router<Text>) {
@@ -26,14 +25,17 @@ fn list(_: Reader, request: Request) -> Holds {
   now = Clock.now()
   database.read(request, state => {
     var holds = List<HoldView>()
-    for row in state.groups.all() { holds += row.read(group => holds_in(row.key(), group, now)) }
+    for name in state.policies.all().keys() {
+      if state.standings.headcount(name).held > 0 { holds += holds_in(state, name, now) }
+    }
+
     Holds { holds }
   })
 }
 
-fn holds_in(name: Str, group: Group, now: Moment) -> List<HoldView> {
+fn holds_in(state: State, name: Str, now: Moment) -> List<HoldView> {
   var held = Map<Text, List<Text>>()
-  for person, standing in group.standings {
+  for person, standing in state.standings.of_group(name) {
     if standing.hold() is some(hold) and standing.is_live(now) {
       held.get_or_insert(hold, []).push(person)
     }

@@ -40,7 +40,7 @@ data Members is Json { members: List<Member> }
 fn present_members(request: Request, name: Str) -> Members {
   now = Clock.now()
   database.read(request, state => {
-    if not state.groups.has(name) { fail error.not_found() }
+    if not state.policies.has(name) { fail error.not_found() }
     people = state.people_in(name)
     Members { members: people.filter_map(person => find_member(state, name, person, now)) }
   })
@@ -66,7 +66,7 @@ fn past_members(request: Request, name: Str, at: Moment) -> PastMembers {
       )
     }
 
-    if not state.groups.has(name) and not state.history.has_group(name) { fail error.not_found() }
+    if not state.policies.has(name) and not state.history.has_group(name) { fail error.not_found() }
 
     var members = List<PastMember>()
     for person, recorded in state.history.replay(name, at) {
@@ -93,7 +93,7 @@ fn show_person(_: Reader, request: Request, person: Name) -> Person {
   now = Clock.now()
   database.read(request, state => {
     var memberships = List<Membership>()
-    for name in state.groups.all().keys() {
+    for name in state.policies.all().keys() {
       supports = state.supports_of(name, person, now)
       if not supports.is_empty() { memberships.push(Membership { group: name, supports }) }
     }

@@ -10,7 +10,7 @@ import /src/staff { Job, Label, Name, Roster }
 import /src/state { database }
 import ./limits
 
-const memory = 10 << 30
+const memory = 12 << 30
 
 pub fn add_routes(edit router: http.Router<Text>) {
   // A roster may add an entry to the history for every membership.
