@@ -70,6 +70,21 @@ test "the same person taken off twice at once leaves once" {
   })
 }
 
+test "departures that are sent at once are each judged alone against the threshold" {
+  with_server(() => {
+    _ = put_group("all", `{"name":"all"}`, percent: 10)
+    _ = submit(List.filled_by(100, i => "p{i}:sales").join(" "))
+    replies = tasks.map_index(100, i => take_off("p{i}"))
+    expect replies.all(reply => reply.status() == 200)
+    expect replies.sum(reply => reply.int_at("groups.0.left.size")) == 91
+
+    holds = reader().get("/holds")
+    expect holds.int_at("holds.size") == 9
+    held = List.filled_by(9, i => holds.text_at("holds.{i}.people.0"))
+    expect members_of("all") == held.sorted().join(" ")
+  })
+}
+
 test "departures that race each other and a roster are each applied once" {
   with_server(() => {
     _ = put_group("crm", sales_rule)

@@ -6,6 +6,7 @@ import os
 import shutil
 import subprocess
 import time
+from concurrent.futures import ThreadPoolExecutor
 
 PEOPLE = 100_000  # the most that a roster may have
 TOKEN = "admin-token-0123456789"
@@ -79,3 +80,18 @@ class Server:
 
 def person(id, department="Sales", location="Oslo", level=1):
     return {"id": id, "department": department, "location": location, "level": level}
+
+
+def at_once(count, call, items):
+    """Returns `call(item)` for each item, with this many running at a time."""
+    with ThreadPoolExecutor(count) as pool:
+        return list(pool.map(call, items))
+
+
+@contextlib.contextmanager
+def promptly(what):
+    began = time.monotonic()
+    yield
+    took = time.monotonic() - began
+    print(f"{what}: {took:.1f} s", flush=True)
+    assert took < 30, (what, took)
