@@ -1,7 +1,7 @@
 # Notes
 
 ## Open questions about the spec
-- **Should `DELETE /roster/:person` get past a group's threshold?** Its ticket says that access ends at once, but doesn't lift rule 4. We keep the rule: where the removal is over the threshold, or the person is already held, **they keep that group until an administrator confirms it**, even if an administrator made the call. That's so for a threshold of 0, and for a group's only member unless it's 100. An exemption would let the roster role empty any group, one call at a time.
+None.
 
 ## Rules that must always hold
 1. Everyone whose job meets a group's rule is in that group.
@@ -18,12 +18,14 @@
 12. A call to take someone off that's refused changes nothing.
 13. Writing a department or a location in another case never changes anyone's memberships.
 14. A roster within README.md's limits is never refused for its size.
+15. A call about one person, or one expiry, doesn't get much slower as the groups that it touches grow.
 
 ## Other rules
 - A rule's support lasts while its removal is held. The membership names that rule, and the hold that keeps it.
 - Leaving the company doesn't end an exception, and one can be given to a contractor who was never on the roster. Such a member is listed with `on_roster: false`.
 - Transfers count toward the threshold, and so do people who have an exception.
 - Each roster, and each call that takes someone off, is judged alone, unless removals are already held. So a group can shrink by its threshold every time.
+- A departure doesn't get past a threshold, whoever calls. Where it's over, or they're already held, they keep that group until an administrator confirms it. The owner has settled this.
 - Someone who's taken off while they're already held stays in that hold, so the report and the history have nothing for that group.
 - If a roster lists someone who was taken off and is still held, they keep any handover that they were due before. They earn no new one, even in a different job.
 - Someone whom a rule's edit put in a hold earns no handover by then changing jobs. A hold that the first release saved doesn't record its cause, so there they still get what's left of one.

@@ -106,7 +106,7 @@ pub fn take_off_roster(edit state: State, edit tx: Tx, person: Str) -> RosterRep
 
   // In each group, everyone else stays as they were, and they're out unless that has to wait.
   claim every key: (Text, Text) {
-    key.1 == person or state.live_standing(key, tx.now) == (old state).live_standing(key, tx.now)
+    key.1 == person or state.standings.row(key) == (old state).standings.row(key)
   }
 
   claim if result is not none {
@@ -118,12 +118,29 @@ pub fn take_off_roster(edit state: State, edit tx: Tx, person: Str) -> RosterRep
 
   if not state.people.has(person) { return none }
   state.people.remove(person)
+  hold = tx.new_id()
+  var groups = List<Changes>()
+  for name in state.policies.all().keys() {
+    changes = take_out_of(edit state, name, person, hold, tx.now)
+    if changes != (Changes { group: name }) { groups.push(changes) }
+  }
 
-  // With no old job to compare, a removal that's held can't become a transfer if they're rehired.
-  roster = saved_roster(state)
-  review = Review { previous: roster, roster, now: tx.now, hold: tx.new_id() }
-  groups = review_groups(edit state, review)
-  RosterReport { people: roster.size, hired: 0, transferred: 0, departed: 1, groups }
+  RosterReport { people: state.people.size(), hired: 0, transferred: 0, departed: 1, groups }
+}
+
+// This reads nobody else's standing, so it takes no longer in a large group.
+fn take_out_of(edit state: State, name: Str, person: Str, hold: Str, now: Moment) -> Changes {
+  var changes = Changes { group: name }
+  was = state.standings.get(name, person) else return changes
+  percent = state.policies.read(name, policy => policy.max_removal_percent)
+    else panic("a listed group is there")
+  standing = was.departed(percent, state.standings.headcount(name), hold, now)
+  if standing != was {
+    state.standings.set(name, person, standing)
+    changes.add(state, person, was, standing, now)
+  }
+
+  changes
 }
 
 // Admits those whom an older release left out, because it read their labels differently. Both
@@ -234,7 +251,7 @@ pub fn end_handover(edit state: State, name: Str, person: Str, now: Moment) -> B
 
   standing = state.standings.get(name, person) else return false
   if standing.ends_at() is none or not standing.is_live(now) { return false }
-  state.standings.save(name, [person], Map())
+  state.standings.set(name, person, none)
   true
 }
 

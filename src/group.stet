@@ -57,7 +57,7 @@ pub fn Headcount.replace(edit self, was: read Standing?, standing: read Standing
   @held += Int(standing?.hold() is not none) - Int(was?.hold() is not none)
 }
 
-// What a group is reviewed against. For an edit or a departure, which transfer nobody, the two
+// What a group is reviewed against. For an edit, which transfers nobody, the two
 // rosters are the same. `hold` is a new id, for any removals that have to wait.
 pub data Review { previous: read Roster, roster: read Roster, now: Moment, hold: Text }
 
@@ -369,6 +369,10 @@ fn Group.loses_over(self, percent: Percent, matches: Map<Text, RuleNames>, roste
   staying = @standings.count((person, _) => matches.has(person))
   leaving = @standings.count((person, was) => is_leaving(person, was, matches, roster))
   prove leaving + staying <= @standings.size
+  is_over(percent, leaving, staying)
+}
+
+fn is_over(percent: Percent, leaving: Int, staying: Int) -> Bool {
   leaving * 100 > percent * (leaving + staying)
 }
 
@@ -404,6 +408,30 @@ fn Review.unmatched(self, person: Str, was: Standing, terms: Terms) -> Standing?
     :handover(until) if terms.must_wait => Standing { ..was, status: :held_handover(until, @hold) }
     :handover(_) => none
     :held(_) | :held_handover(_, _) => was
+  }
+}
+
+// Returns what becomes of a member who's taken off the roster, while everyone else stays as they
+// are.
+pub fn Standing.departed(
+  self,
+  percent: Percent,
+  headcount: Headcount,
+  hold: Str,
+  now: Moment,
+) -> Standing? {
+  if not @is_live(now) { return none }
+  staying = headcount.matched - Int(@status is :matched)
+  must_wait = is_over(percent, headcount.held + 1, staying)
+  match @status {
+    :held(_) | :held_handover(_, _) => self
+    _ if not must_wait => none
+    :handover(until) => Standing { ..self, status: :held_handover(until, hold) }
+    // With no old job to compare, this can't become a transfer if they're rehired.
+    :matched => Standing {
+      ..self,
+      status: :held(Held { hold, old_job: none, handover_until: now }),
+    }
   }
 }
 

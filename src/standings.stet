@@ -68,6 +68,18 @@ pub fn Standings.save(edit self, name: Str, people: [Text], standings: Map<Text,
   }
 }
 
+pub fn Standings.set(edit self, name: Str, person: Str, standing: Standing?) {
+  claim every key: (Text, Text) {
+    @row(key) == if key == (name, person) { standing } else { (old self).row(key) }
+  }
+
+  claim if (old self).is_in_step() { @is_in_step() }
+
+  var standings = Map<Text, Standing>()
+  if standing is some(kept) { standings[person] = kept }
+  @save(name, [person], standings)
+}
+
 // Whether each group's headcount is that of its rows.
 pub spec fn Standings.is_in_step(self) -> Bool {
   every name: Text { @has_headcount(name, @headcount(name)) }

@@ -10,18 +10,14 @@ import /src/staff { Job, Label, Name, Roster }
 import /src/state { database }
 import ./limits
 
-const memory = 12 << 30
-
 pub fn add_routes(edit router: http.Router<Text>) {
   // A roster may add an entry to the history for every membership.
-  router.with(http.Options { ..limits.bulk, max_body: 32 << 20, memory }, large => {
+  router.with(http.Options { ..limits.bulk, max_body: 32 << 20, memory: 12 << 30 }, large => {
     large.write("PUT /roster", replace_roster)
   })
 
-  // A departure may rewrite every group, so it needs room for whatever a roster has saved.
-  router.with(http.Options { ..limits.bulk, memory }, large => {
-    large.write("DELETE /roster/:person", take_off)
-  })
+  // Like any write, this may have to record a large group's expiries first.
+  router.with(limits.bulk, bulk => bulk.write("DELETE /roster/:person", take_off))
 }
 
 data Person { id: Name, department: Label, location: Label, level: Int }
