@@ -46,6 +46,10 @@ CALLS = {
         "DELETE", f"/groups/all/handovers/both{n}", None, 204
     ),
     "take off": take_off,
+    "confirm their hold": lambda server, n: server.confirm(server.holds[n]),
+    "confirm it again": lambda server, n: server.call(
+        "POST", f"/groups/all/holds/{server.holds[n]['hold']}/confirm", None, 404
+    ),
     "take off in a handover": lambda server, n: server.call("DELETE", f"/roster/moved{ROUNDS + n}"),
 }
 
