@@ -167,6 +167,7 @@ fn review_groups(edit state: State, review: Review) -> List<Changes> {
     saved = before.group(name) else panic("a listed group is there")
     reviewed = saved.as_of(review.now).reviewed(saved.policy, review)
     changes = save(edit state, name, saved, reviewed, review.now)
+    state.standings.trim_holds(name, reviewed.standings)
     if changes != (Changes { group: name }) { groups.push(changes) }
   }
 
@@ -194,7 +195,9 @@ pub fn define_group(edit state: State, edit tx: Tx, name: Str, policy: Policy) -
   saved = state.group(name) else Group.new(policy)
   reviewed = saved.as_of(tx.now).reviewed(policy, review)
   state.policies.put(name, policy)
-  save(edit state, name, saved, reviewed, tx.now)
+  changes = save(edit state, name, saved, reviewed, tx.now)
+  state.standings.trim_holds(name, reviewed.standings)
+  changes
 }
 
 // Returns false if the group still has members, since deleting it would get around its threshold.
@@ -205,6 +208,7 @@ pub fn delete_group(edit state: State, name: Str, now: Moment) -> Bool {
   has_exceptions = state.exceptions.all().under(name).values().any(it => it.is_live(now))
   if has_exceptions or state.standings.rows.count_under(name) > 0 { return false }
   state.policies.remove(name)
+  state.standings.trim_holds(name, Map())
   true
 }
 
@@ -231,10 +235,24 @@ pub fn confirm_hold(edit state: State, name: Str, hold: Str, now: Moment) -> Cha
     }
   }
 
-  saved = try state.group(name)
-  live = saved.as_of(now)
-  if not live.standings.any((_, standing) => standing.hold() == hold) { return none }
-  save(edit state, name, saved, live.confirmed(hold, saved_roster(state), now), now)
+  // Only those in the hold are read, so this takes no longer in a large group.
+  held = Group {
+    policy: try state.policies.get(name),
+    standings: state.standings.in_hold(name, hold),
+  }
+
+  live = held.as_of(now)
+  if live.standings.is_empty() { return none }
+
+  var jobs = Roster()
+  for person, _ in live.standings {
+    if state.people.get(person) is some(job) { jobs[person] = job }
+  }
+
+  confirmed = live.confirmed(hold, jobs, now)
+  changes = save(edit state, name, held, confirmed, now)
+  state.standings.trim_hold(name, hold, confirmed.standings)
+  changes
 }
 
 // Returns false if the person isn't in a handover.

@@ -179,3 +179,19 @@ test "a held departure earns no handover, even if they're hired into another job
     expect confirm_as_admin(hold).json_at("left") == `["cy"]`
   })
 }
+
+test "a hold is confirmed for those who are still in it, whichever way the others left it" {
+  with_group(() => {
+    _ = submit("ann:legal bo:sales cy:sales di:sales")
+    hold = hold_by("")
+    expect admin().delete("/groups/crm/handovers/ann").status() == 204
+    _ = submit("bo:sales")
+    later = hold_by("")
+    expect confirm_as_admin(hold).json_at("left") == `["cy","di"]`
+    expect confirm_as_admin(later).json_at("left") == `["bo"]`
+  })
+}
+
+test "an id that no hold could have is 404" {
+  with_group(() => { expect confirm_as_admin("x".repeat(4_000)).status() == 404 })
+}
