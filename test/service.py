@@ -5,6 +5,7 @@ import json
 import os
 import shutil
 import subprocess
+import threading
 import time
 from concurrent.futures import ThreadPoolExecutor
 
@@ -28,6 +29,7 @@ class Server:
             shutil.rmtree(data)
 
     def start(self):
+        self.thread = threading.local()  # Each thread keeps its connection.
         settings = {"ADMIN_TOKENS": f"admin:{TOKEN}", "DATA": self.data, "PORT": str(self.port)}
         with open("server.log", "a") as log:
             self.process = subprocess.Popen(
@@ -55,11 +57,14 @@ class Server:
 
     def call(self, method, path, body=None, status=200):
         headers = {"authorization": f"Bearer {TOKEN}", "content-type": "application/json"}
-        connection = http.client.HTTPConnection("127.0.0.1", self.port, timeout=300)
-        with contextlib.closing(connection):
-            connection.request(method, path, None if body is None else json.dumps(body), headers)
-            reply = connection.getresponse()
-            text = reply.read()
+        connection = getattr(self.thread, "connection", None)
+        if connection is None or time.monotonic() > self.thread.used_at + 1:
+            connection = http.client.HTTPConnection("127.0.0.1", self.port, timeout=300)
+        data = None if body is None else json.dumps(body).encode()
+        connection.request(method, path, data, headers)
+        reply = connection.getresponse()
+        text = reply.read()
+        self.thread.connection, self.thread.used_at = connection, time.monotonic()
         assert reply.status == status, (method, path, reply.status, text[:300])
         return json.loads(text) if text.startswith(b"{") else None
 
