@@ -379,3 +379,56 @@ test "data from before the history gets one entry for each member, including the
     expect support_of("crm", "bo") == `[{"kind":"rule","rules":["office"]}]`
   })
 }
+
+// Work that grows with the expiries already cleared, or with their groups, runs out of time here.
+test "many expiries are recorded in time and in order, however they're spread" {
+  set_time_limit(60s)
+  (groups, others) = each((1, 50_000), (100, 500), (12_000, 0))
+  gap = each(0us, 100us)
+  is_handover = each(false, true)
+
+  began = Moment.epoch() + 1h
+  due = List.filled_by(12_000, n => (began + gap * n, "g{n % groups}", "p{n}"))
+  var state = State {}
+  staying = Map.of_pairs(List.filled_by(others, n => {
+    ("other{n}", group.Standing { rules: ["all"], status: :matched })
+  }))
+
+  for n in 0..groups {
+    state.standings.save("g{n}", staying.keys().sorted(), staying)
+  }
+
+  for (until, name, person) in due {
+    if is_handover {
+      state.standings.set(name, person, group.Standing { rules: ["all"], status: :handover(until) })
+    } else {
+      state.exceptions.put((name, person), Exception { reason: "audit", granted_by: "ada", until })
+    }
+  }
+
+  expire(edit state, began + 1h)
+  recorded = state.history.page(0, due.size + 1, none, none)
+  expect recorded.all(it => it.change is :left and it.cause is :expiry)
+  expect recorded.map(it => (it.at, copy it.group, copy it.person)) == due.sorted()
+}
+
+test "handovers that began one by one all end during a stop, before the next call" {
+  with_server(() => {
+    for n in 0..5 { _ = put_group("g{n}", sellers) }
+    for moved in 0..=72 {
+      _ = submit(
+        List.filled_by(80, n => "p{n}:{if n < moved { "legal" } else { "sales" }}").join(" ")
+      )
+    }
+
+    stop_for(49h)
+    statuses = tasks.map_index(2, i => {
+      if i == 0 { grant_for(1h, "g0", "cy").status() } else { reader().get("/history").status() }
+    })
+
+    expect statuses == [201, 200]
+    expect history_lines("after=760")
+      == List.filled_by(360, n => "{761 + n} g{n % 5} p{n / 5} left expiry -")
+        + ["1121 g0 cy joined grant admin"]
+  })
+}
