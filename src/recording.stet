@@ -1,5 +1,5 @@
 // Every change to the stored data goes through here, and is saved together with its entries in the
-// history. Those come from comparing the tables before and after, so a route can't leave one out.
+// history. A route's come from comparing the tables before and after, so it can't leave one out.
 import tasks
 import server/http { Request, Response }
 import server/rules
@@ -21,7 +21,7 @@ pub inline fn write(
     expire(edit state, tx.now)  // More may have come due meanwhile.
     before = copy state
     response = change(edit state, edit tx)
-    record_since(edit state, before, Event { at: tx.now, cause, by: tx.user_id }, tx.now)
+    record_since(edit state, before, Event { at: tx.now, cause, by: tx.user_id })
     response
   })
 }
@@ -52,19 +52,27 @@ pub fn expire(edit state: State, now: Moment, last: Expiry? = none, enough: Int?
     expiry = state.first_expiry(now) else return
     if last is some(wanted) and wanted < expiry { return }
     if enough is some(count) and state.history.last_seq - first_seq >= count { return }
-    before = copy state
+
+    // Comparing the tables would go through all of this change's edits again for each expiry.
+    Expiry { at, group: name } = expiry
+    had = state.people_due(expiry)
+      .map(person => (person, state.supports_of(name, person, at - 1us)))
     state.clear(expiry, now)
-    record_since(edit state, before, Event { at: expiry.at, cause: :expiry }, expiry.at - 1us)
+    effects = had.filter_map(((person, was)) => {
+      history.effect_on(person, was, state.supports_of(name, person, at))
+    })
+
+    state.history.record(Event { at, cause: :expiry }, [(name, effects)])
   }
 }
 
-// Records how the members at the event differ from those that `before` had at the time `since`.
-fn record_since(edit state: State, before: State, event: Event, since: Moment) {
+// Records how the members differ from those that `before` had.
+fn record_since(edit state: State, before: State, event: Event) {
   var groups = Map<Text, List<Effect>>()
   _ = state.standings.rows.all_changes(before.standings.rows, (key, was, standing) => {
     effect = history.effect_on(
       key.1,
-      membership.supports(was, before.exceptions.get(key), since),
+      membership.supports(was, before.exceptions.get(key), event.at),
       membership.supports(standing, state.exceptions.get(key), event.at),
     )
     if effect is some(found) { groups.get_or_insert(key.0, []).push(found) }
@@ -76,7 +84,7 @@ fn record_since(edit state: State, before: State, event: Event, since: Moment) {
     if standing != before.standings.rows.get(key) { return true }  // That was compared above.
     effect = history.effect_on(
       key.1,
-      membership.supports(standing, was, since),
+      membership.supports(standing, was, event.at),
       membership.supports(standing, exception, event.at),
     )
     if effect is some(found) { groups.get_or_insert(key.0, []).push(found) }
@@ -107,7 +115,7 @@ pub fn open() {
     expire(edit state, tx.now)
     before = copy state
     directory.review_older_data(edit state, edit tx)
-    record_since(edit state, before, Event { at: tx.now, cause: :opening }, tx.now)
+    record_since(edit state, before, Event { at: tx.now, cause: :opening })
   })
 }
 

@@ -81,6 +81,16 @@ pub fn State.first_expiry(self, now: Moment) -> Expiry? {
   due.min()
 }
 
+// Returns those whose handover or exception this ends, in order.
+pub fn State.people_due(self, expiry: Expiry) -> List<Text> {
+  Expiry { at, group: name } = expiry
+  var keys = @standings.rows.all_with_key(it => it.expiry.index, at).under(name).keys()
+  keys += @exceptions.all_with_key(it => it.expiry.index, at).under(name).keys()
+  var people = keys.map(key => key.1).sorted()
+  people.dedup()
+  people
+}
+
 pub fn State.clear(edit self, expiry: Expiry, now: Moment) {
   require expiry.at <= now
   claim @lost_only_expired(old self, now)
