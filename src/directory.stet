@@ -5,7 +5,9 @@ import ./group { Group, Held, Review, Standing }
 import ./policy { Policy }
 import ./staff { Roster }
 import ./state { State }
-import ./threshold { holds_first }
+import ./threshold { holds_first, spares }
+
+part proofs/directory
 
 // What one change did to one group. Each list is of people's ids, in order.
 pub data Changes is Json {
@@ -35,7 +37,6 @@ fn saved_roster(state: State) -> Roster {
 pub fn submit_roster(edit state: State, edit tx: Tx, roster: Roster) -> RosterReport {
   // It saves exactly this roster, and brings every group into line with it.
   claim has_roster(state, roster)
-  claim if (old state).is_settled() { state.is_settled() }
 
   // The roster that's already saved changes no row, and reports no change to a group.
   claim if has_roster(old state, roster) {
@@ -47,7 +48,7 @@ pub fn submit_roster(edit state: State, edit tx: Tx, roster: Roster) -> RosterRe
     has_roster(old state, used.previous) and used.roster == roster and used.now == (old tx).now
   }
 
-  claim holds_first(old state, state, tx.now)
+  claim state.keeps_rules(old state, tx.now)
 
   // No roster touches an exception.
   claim identical(state.exceptions, old state.exceptions)
@@ -109,27 +110,54 @@ pub fn take_off_roster(edit state: State, edit tx: Tx, person: Str) -> RosterRep
     key.1 == person or state.standings.row(key) == (old state).standings.row(key)
   }
 
-  claim if result is not none {
+  claim if result is not none and (old state).standings.is_in_step() {
     every name: Text { is_out_or_must_wait(old state, state, name, person) }
   }
 
-  claim if (old state).is_settled() { state.is_settled() }
-  claim holds_first(old state, state, tx.now)
+  claim state.keeps_rules(old state, tx.now)
 
   if not state.people.has(person) { return none }
   state.people.remove(person)
   hold = tx.new_id()
   var groups = List<Changes>()
-  for name in state.policies.all().keys() {
+  names = state.policies.all().keys()
+  for done, name in names {
+    invariant if (old state).standings.is_in_step() { state.standings.is_in_step() }
+    invariant every key: (Text, Text) {
+      (key.1 == person and names[..done].has(key.0))
+        or state.standings.row(key) == (old state).standings.row(key)
+    }
+
+    invariant every each: Text {
+      if names[..done].has(each) {
+        is_departure(old state, state, each, person, tx.now)
+      } else {
+        state.standings.headcount(each) == (old state).standings.headcount(each)
+      }
+    }
+
     changes = take_out_of(edit state, name, person, hold, tx.now)
     if changes != (Changes { group: name }) { groups.push(changes) }
   }
 
+  prove every name: Text { state.policies.row(name) is none or names.has(name) }
+  proof departure_follows(old state, state, person, tx.now)
   RosterReport { people: state.people.size(), hired: 0, transferred: 0, departed: 1, groups }
 }
 
 // This reads nobody else's standing, so it takes no longer in a large group.
 fn take_out_of(edit state: State, name: Str, person: Str, hold: Str, now: Moment) -> Changes {
+  claim is_departure(old state, state, name, person, now)
+  claim every key: (Text, Text) {
+    key == (name, person) or state.standings.row(key) == (old state).standings.row(key)
+  }
+
+  claim every other: Text {
+    other == name or state.standings.headcount(other) == (old state).standings.headcount(other)
+  }
+
+  claim if (old state).standings.is_in_step() { state.standings.is_in_step() }
+
   var changes = Changes { group: name }
   was = state.standings.get(name, person) else return changes
   percent = state.policies.read(name, policy => policy.max_removal_percent)
@@ -147,8 +175,7 @@ fn take_out_of(edit state: State, name: Str, person: Str, hold: Str, now: Moment
 // rosters are the saved one, so nobody is a transfer.
 pub fn review_older_data(edit state: State, edit tx: Tx) {
   claim all_agree(state)
-  claim if (old state).is_settled() { state.is_settled() }
-  claim holds_first(old state, state, tx.now)
+  claim state.keeps_rules(old state, tx.now)
 
   roster = saved_roster(state)
   review = Review { previous: roster, roster, now: tx.now, hold: tx.new_id() }
@@ -160,24 +187,47 @@ fn review_groups(edit state: State, review: Review) -> List<Changes> {
   // Each saved group is what `Group.reviewed` makes of it.
   claim every name: Text { is_reviewed(old state, state, name, review) }
   claim holds_first(old state, state, review.now)
+  claim every name: Text { agrees(old state, state, name, review.roster) }
+  claim if (old state).standings.is_in_step() { state.standings.is_in_step() }
 
   before = copy state
   var groups = List<Changes>()
-  for name in before.policies.all().keys() {
+  names = before.policies.all().keys()
+  for done, name in names {
+    invariant if before.standings.is_in_step() { state.standings.is_in_step() }
+    invariant every key: (Text, Text) {
+      names[..done].has(key.0) or state.standings.row(key) == before.standings.row(key)
+    }
+
+    invariant every each: Text {
+      if names[..done].has(each) { is_reviewed(before, state, each, review) }
+    }
+
+    invariant every each: Text {
+      if names[..done].has(each) { agrees(before, state, each, review.roster) }
+    }
+
+    invariant every each: Text {
+      if names[..done].has(each) { spares(before, state, each, review.now) }
+    }
+
     saved = before.group(name) else panic("a listed group is there")
-    reviewed = saved.as_of(review.now).reviewed(saved.policy, review)
-    changes = save(edit state, name, saved, reviewed, review.now)
-    state.standings.trim_holds(name, reviewed.standings)
+    live = saved.as_of(review.now)
+    reviewed = live.reviewed(saved.policy, review)
+    changes = save_group(edit state, name, saved, reviewed, review.now)
+    proof threshold.review_skips_no_hold(live, reviewed, review)
+    prove state.has_group(name, reviewed) and threshold.has_members(before, name, live, review.now)
+    proof threshold.spares_if_one_does(before, state, name, live, reviewed, review.now)
     if changes != (Changes { group: name }) { groups.push(changes) }
   }
 
+  prove every name: Text { before.policies.row(name) is none or names.has(name) }
   groups
 }
 
 // Creates or changes a group, and applies its rules to the latest roster.
 pub fn define_group(edit state: State, edit tx: Tx, name: Str, policy: Policy) -> Changes {
-  claim if (old state).is_settled() { state.is_settled() }
-  claim holds_first(old state, state, tx.now)
+  claim state.keeps_rules(old state, tx.now)
 
   // It saves the review of this policy against the saved roster, in which nobody is a transfer.
   claim before Group.reviewed(live, wanted, used) {
@@ -192,33 +242,53 @@ pub fn define_group(edit state: State, edit tx: Tx, name: Str, policy: Policy) -
 
   roster = saved_roster(state)
   review = Review { previous: roster, roster, now: tx.now, hold: tx.new_id() }
-  saved = state.group(name) else Group.new(policy)
-  reviewed = saved.as_of(tx.now).reviewed(policy, review)
+  saved = Group {
+    policy: state.policies.get(name) else policy,
+    standings: state.standings.of_group(name),
+  }
+
+  live = saved.as_of(tx.now)
+  reviewed = live.reviewed(policy, review)
   state.policies.put(name, policy)
-  changes = save(edit state, name, saved, reviewed, tx.now)
-  state.standings.trim_holds(name, reviewed.standings)
+  changes = save_group(edit state, name, saved, reviewed, tx.now)
+  proof threshold.review_skips_no_hold(live, reviewed, review)
+  prove state.has_group(name, reviewed)
+  prove (old state).policies.row(name) is none
+    or threshold.has_members(old state, name, live, tx.now)
+  proof threshold.spares_if_one_does(old state, state, name, live, reviewed, tx.now)
+  prove every other: Text {
+    if other != name { spares(old state, state, other, tx.now) }
+  } by {
+    threshold.spares_if_matched_stay(old state, state, other, tx.now)
+  }
+
   changes
 }
 
 // Returns false if the group still has members, since deleting it would get around its threshold.
 pub fn delete_group(edit state: State, name: Str, now: Moment) -> Bool {
-  claim if (old state).is_settled() { state.is_settled() }
-  claim holds_first(old state, state, now)
+  claim state.keeps_rules(old state, now)
 
   has_exceptions = state.exceptions.all().under(name).values().any(it => it.is_live(now))
   if has_exceptions or state.standings.rows.count_under(name) > 0 { return false }
   state.policies.remove(name)
   state.standings.trim_holds(name, Map())
+  prove every person: Text { state.standings.row((name, person)) is none }
+  prove every other: Text {
+    if other != name { spares(old state, state, other, now) }
+  } by {
+    threshold.spares_if_matched_stay(old state, state, other, now)
+  }
+
   true
 }
 
 // Returns none unless the group has such a hold.
 pub fn confirm_hold(edit state: State, name: Str, hold: Str, now: Moment) -> Changes? {
-  claim if (old state).is_settled() { state.is_settled() }
-  claim holds_first(old state, state, now)
+  claim state.keeps_rules(old state, now)
 
   // A hold can be confirmed for as long as anyone is in it.
-  claim if (old state).policies.row(name) is not none {
+  claim if (old state).policies.row(name) is not none and (old state).standings.is_in_step() {
     (result is not none) == any person: Text {
       (old state).live_standing((name, person), now)?.hold() == hold
     }
@@ -226,13 +296,8 @@ pub fn confirm_hold(edit state: State, name: Str, hold: Str, now: Moment) -> Cha
 
   // What's saved is that each person in it is let go, and nobody else.
   claim if result is none { identical(state, old state) }
-  claim every key: (Text, Text) {
-    if key.0 == name and (old state).live_standing(key, now) is some(was) and was.hold() == hold {
-      result is none
-        or group.is_confirmed(was, state.standings.row(key), state.people.row(key.1), now)
-    } else {
-      state.live_standing(key, now) == (old state).live_standing(key, now)
-    }
+  claim if result is not none and (old state).standings.is_in_step() {
+    every key: (Text, Text) { is_confirmation(old state, state, key, name, hold, now) }
   }
 
   // Only those in the hold are read, so this takes no longer in a large group.
@@ -244,21 +309,44 @@ pub fn confirm_hold(edit state: State, name: Str, hold: Str, now: Moment) -> Cha
   live = held.as_of(now)
   if live.standings.is_empty() { return none }
 
+  confirmed = live.confirmed(hold, jobs_of(state, live), now)
+  changes = save(edit state, name, held, confirmed, now)
+  state.standings.trim_hold(name, hold, confirmed.standings)
+  prove if (old state).standings.is_in_step() {
+    state.standings.is_in_step()
+      and every key: (Text, Text) { is_confirmation(old state, state, key, name, hold, now) }
+  }
+
+  proof if (old state).standings.is_in_step() {
+    confirmation_follows(old state, state, name, hold, now)
+  }
+
+  changes
+}
+
+fn jobs_of(state: State, group: Group) -> Roster {
+  claim every person, _ in group.standings { result.get(person) == state.people.row(person) }
+
   var jobs = Roster()
-  for person, _ in live.standings {
+  for person, _ in group.standings {
+    invariant every each: Text {
+      jobs.get(each)
+        == if group.standings.has(each) and not _rest.has(each) {
+          state.people.row(each)
+        } else {
+          none
+        }
+    }
+
     if state.people.get(person) is some(job) { jobs[person] = job }
   }
 
-  confirmed = live.confirmed(hold, jobs, now)
-  changes = save(edit state, name, held, confirmed, now)
-  state.standings.trim_hold(name, hold, confirmed.standings)
-  changes
+  jobs
 }
 
 // Returns false if the person isn't in a handover.
 pub fn end_handover(edit state: State, name: Str, person: Str, now: Moment) -> Bool {
-  claim if (old state).is_settled() { state.is_settled() }
-  claim holds_first(old state, state, now)
+  claim state.keeps_rules(old state, now)
 
   // It ends that person's handover, and nothing else.
   claim result == ((old state).live_standing((name, person), now)?.ends_at() is not none)
@@ -270,7 +358,29 @@ pub fn end_handover(edit state: State, name: Str, person: Str, now: Moment) -> B
   standing = state.standings.get(name, person) else return false
   if standing.ends_at() is none or not standing.is_live(now) { return false }
   state.standings.set(name, person, none)
+  prove every each: Text { spares(old state, state, each, now) } by {
+    threshold.spares_if_matched_stay(old state, state, each, now)
+  }
+
   true
+}
+
+// Saves a whole group's standings in place of those of `before`, which is how it's saved now.
+fn save_group(edit state: State, name: Str, before: Group, after: Group, now: Moment) -> Changes {
+  proved require every person: Text {
+    state.standings.row((name, person)) == before.standings.get(person)
+  }
+
+  claim every key: (Text, Text) {
+    state.standings.row(key)
+      == if key.0 == name { after.standings.get(key.1) } else { (old state).standings.row(key) }
+  }
+
+  claim if (old state).standings.is_in_step() { state.standings.is_in_step() }
+
+  changes = save(edit state, name, before, after, now)
+  state.standings.trim_holds(name, after.standings)
+  changes
 }
 
 // Saves the standings that differ, and reports them.
@@ -282,6 +392,8 @@ fn save(edit state: State, name: Str, before: Group, after: Group, now: Moment) 
       state.standings.row(key) == (old state).standings.row(key)
     }
   }
+
+  claim if (old state).standings.is_in_step() { state.standings.is_in_step() }
 
   people = group.changed_people(before, after)
   state.standings.save(name, people, after.standings)
@@ -328,13 +440,43 @@ spec fn has_roster(state: State, roster: Roster) -> Bool {
 spec fn is_out_or_must_wait(before: State, after: State, name: Text, person: Text) -> Bool {
   standing = after.standings.row((name, person)) else return true
   every was: Group {
-    if before.has_group(name, was) {
-      staying = was.standings.count((each, it) => each != person and it.status is :matched)
-      leaving = was.standings.count((each, it) => each == person or it.hold() is not none)
-      standing.hold() is not none
-        and (was.standings.get(person) == standing
-          or leaving * 100 > was.policy.max_removal_percent * (leaving + staying))
+    if before.has_group(name, was) { must_wait(was, person, standing) }
+  }
+}
+
+spec fn must_wait(was: Group, person: Text, standing: Standing) -> Bool {
+  staying = was.standings.count((each, it) => each != person and it.status is :matched)
+  leaving = was.standings.count((each, it) => each == person or it.hold() is not none)
+  standing.hold() is not none
+    and (was.standings.get(person) == standing
+      or leaving * 100 > was.policy.max_removal_percent * (leaving + staying))
+}
+
+// Whether the group reflects this roster. If there's no such group, nothing has been added to it.
+spec fn agrees(before: State, after: State, name: Text, roster: Roster) -> Bool {
+  every person: Text {
+    match before.policies.row(name) {
+      some(policy) =>
+        group.reflects(after.standings.row((name, person)), policy, roster.get(person))
+      none => after.standings.row((name, person)) == before.standings.row((name, person))
     }
+  }
+}
+
+// Whether this row is let go if it was in the hold, and is otherwise left alone.
+spec fn is_confirmation(
+  before: State,
+  after: State,
+  key: (Text, Text),
+  name: Text,
+  hold: Text,
+  now: Moment,
+) -> Bool {
+  standing = after.standings.row(key)
+  if key.0 == name and before.standings.row(key) is some(was) and was.hold() == hold {
+    group.is_confirmed(was, standing, before.people.row(key.1), now)
+  } else {
+    standing == before.standings.row(key)
   }
 }
 

@@ -492,5 +492,5 @@ test "a new roster clears a handover that has run out, but the same roster saves
 
   // If her handover stayed saved after she left, setting the clock back would let her in again.
   expect submit_roster(edit state, edit tx, Roster()).groups.is_empty()
-  expect state.group("crm") == Group.new(policy)
+  expect state.group("crm") == (Group { policy })
 }

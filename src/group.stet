@@ -47,14 +47,19 @@ pub data Group {
   standings: Map<Text, Standing> = Map(),  // by person
 }
 
-pub fn Group.new(take policy: Policy) -> Group { Group { policy } }
-
 // How many of a group's members a rule admits, and how many are waiting in a hold.
 pub data Headcount { matched: Int = 0, held: Int = 0 }
 
 pub fn Headcount.replace(edit self, was: read Standing?, standing: read Standing?) {
   @matched += Int(standing?.status is some(:matched)) - Int(was?.status is some(:matched))
   @held += Int(standing?.hold() is not none) - Int(was?.hold() is not none)
+}
+
+// Whether one more may leave without a hold. `were_matched` is 1 if a rule admitted them, or
+// else 0.
+pub spec fn Headcount.allows_one_more(self, percent: Int, were_matched: Int) -> Bool {
+  (leaving, staying) = (@held + 1, @matched - were_matched)
+  leaving * 100 <= percent * (leaving + staying)
 }
 
 // What a group is reviewed against. For an edit, which transfers nobody, the two
@@ -525,10 +530,23 @@ pub fn changed_people(before: Group, after: Group) -> List<Text> {
 
   var people = List<Text>()
   for person, standing in before.standings {
+    invariant every each: Text {
+      people.has(each)
+        == (before.standings.has(each)
+          and not _rest.has(each)
+          and before.standings.get(each) != after.standings.get(each))
+    }
+
     if after.standings.get(person) != standing { people.push(person) }
   }
 
   for person, _ in after.standings {
+    invariant every each: Text {
+      people.has(each)
+        == ((before.standings.has(each) or not _rest.has(each))
+          and before.standings.get(each) != after.standings.get(each))
+    }
+
     if not before.standings.has(person) { people.push(person) }
   }
 

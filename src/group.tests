@@ -28,7 +28,7 @@ test "a transfer is a member for the whole period, whatever happens to the rules
   events: List<Event>,
 ) {
   var settings = Settings { ..first, levels: [1] }, level: Level = 1
-  var roster = Roster(), group = Group.new(settings.policy())
+  var roster = Roster(), group = Group { policy: settings.policy() }
   var now = Moment.epoch(), promised_until = now, moved_from = level
   for at, event in [Event.move_to(1), :move_to(2)] + events {
     previous = roster

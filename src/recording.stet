@@ -46,6 +46,7 @@ pub fn catch_up() {
 pub fn expire(edit state: State, now: Moment, last: Expiry? = none, enough: Int? = none) {
   claim state.lost_only_expired(old state, now)
   claim if (old state).is_settled() { state.is_settled() }
+  claim if (old state).standings.is_in_step() { state.standings.is_in_step() }
 
   first_seq = state.history.last_seq
   loop {
@@ -146,10 +147,12 @@ fn begin_opening(edit state: State, edit tx: Tx) -> List<Text> {
 fn clear_unrecorded(edit state: State, now: Moment) {
   claim state.lost_only_expired(old state, now)
   claim if (old state).is_settled() { state.is_settled() }
+  claim if (old state).standings.is_in_step() { state.standings.is_in_step() }
 
   loop {
     invariant state.lost_only_expired(old state, now)
     invariant if (old state).is_settled() { state.is_settled() }
+    invariant if (old state).standings.is_in_step() { state.standings.is_in_step() }
 
     expiry = state.first_expiry(now) else return
     state.clear(expiry, now)

@@ -4,6 +4,8 @@
 import server/store
 import ./group { Headcount, Standing }
 
+part proofs/standings
+
 pub type Standings {
   // By group and person.
   pub readonly rows: store.Table<(Text, Text), Standing, store.InMemory, Indexes> = store.Table(),
@@ -16,6 +18,9 @@ pub type Standings {
 }
 
 pub Standings is store.Tables
+
+type Rows = store.Table<(Text, Text), Standing, store.InMemory, Indexes>
+type Holds = store.Table<(Text, Text), List<Text>>
 
 pub fn Standings.new() -> Standings { Standings {} }
 
@@ -33,8 +38,16 @@ pub spec fn Standings.row(self, key: (Text, Text)) -> Standing? { @rows.row(key)
 pub fn Standings.of_group(self, name: Str) -> Map<Text, Standing> {
   claim every person: Text { result.get(person) == @row((name, person)) }
 
+  rows = @rows.all().under(name).to_list()
+  spec walked = rows
   var found = Map<Text, Standing>()
-  for ((_, person), standing) in take @rows.all().under(name).to_list() { found[person] = standing }
+  for at, ((_, person), standing) in take rows {
+    invariant every each, it in found { @row((name, each)) == it }
+    invariant every i in 0..at { found.has(walked[i].0.1) }
+
+    found[person] = standing
+  }
+
   found
 }
 
@@ -51,7 +64,12 @@ pub fn Standings.in_hold(self, name: Str, hold: Str) -> Map<Text, Standing> {
   }
 
   var found = Map<Text, Standing>()
-  for person in @holds.get((name, hold)) else [] {
+  listed = @holds.get((name, hold)) else []
+  for at, person in listed {
+    invariant every each in listed[..at] {
+      if @row((name, each))?.hold() == hold { found.has(each) }
+    }
+
     if @get(name, person) is some(standing) and standing.hold() == hold { found[person] = standing }
   }
 
@@ -71,10 +89,40 @@ pub fn Standings.save(edit self, name: Str, people: [Text], standings: Map<Text,
       }
   }
 
+  claim every other: Text {
+    other == name or @headcount(other) == (old self).headcount(other)
+  }
+
   claim if (old self).is_in_step() { @is_in_step() }
 
   var headcount = @headcount(name), newly_held = Map<Text, List<Text>>()
-  for person in people {
+  for at, person in people {
+    invariant every key: (Text, Text) {
+      @row(key)
+        == if key.0 == name and people[..at].has(key.1) {
+          standings.get(key.1)
+        } else {
+          (old self).row(key)
+        }
+    }
+
+    invariant if (old self).is_in_step() {
+      every each: Text {
+        has_headcount(
+          @rows,
+          each,
+          if each == name { headcount } else { (old self).headcount(each) },
+        )
+      }
+    }
+
+    invariant every each: Text {
+      if @row((name, each))?.hold() is some(hold) {
+        (old self).row((name, each))?.hold() == hold
+          or (newly_held.get(hold) is some(added) and added.has(each))
+      }
+    }
+
     was = @get(name, person)
     standing = standings.get(person)
     headcount.replace(was, standing)
@@ -82,17 +130,10 @@ pub fn Standings.save(edit self, name: Str, people: [Text], standings: Map<Text,
       newly_held.get_or_insert(hold, []).push(person)
     }
 
-    if standing is some(kept) {
-      @rows.put((name, person), kept)
-    } else {
-      @rows.remove((name, person))
-    }
+    put_row(edit @rows, (name, person), standing)
   }
 
-  for hold, added in newly_held {
-    @holds.put((name, hold), (@holds.get((name, hold)) else []) + added)
-  }
-
+  add_to_holds(edit @holds, name, newly_held)
   if headcount == (Headcount {}) {
     @headcounts.remove(name)
   } else {
@@ -100,9 +141,45 @@ pub fn Standings.save(edit self, name: Str, people: [Text], standings: Map<Text,
   }
 }
 
+fn put_row(edit rows: Rows, key: (Text, Text), standing: read Standing?) {
+  claim every each: (Text, Text) {
+    rows.row(each) == if each == key { standing } else { (old rows).row(each) }
+  }
+
+  claim every name: Text { is_recounted(old rows, rows, key, name, is_matched) } by {
+    recount(old rows, rows, key, name, is_matched)
+  }
+
+  claim every name: Text { is_recounted(old rows, rows, key, name, is_held) } by {
+    recount(old rows, rows, key, name, is_held)
+  }
+
+  if standing is some(kept) { rows.put(key, kept) } else { rows.remove(key) }
+}
+
+fn add_to_holds(edit holds: Holds, name: Str, newly_held: Map<Text, List<Text>>) {
+  claim every key: (Text, Text) {
+    every person: Text {
+      if lists(old holds, key, person) { lists(holds, key, person) }
+    }
+  }
+
+  claim every hold, added in newly_held {
+    every person in added { lists(holds, (name, hold), person) }
+  }
+
+  for hold, added in newly_held {
+    holds.put((name, hold), (holds.get((name, hold)) else []) + added)
+  }
+}
+
 pub fn Standings.set(edit self, name: Str, person: Str, standing: Standing?) {
   claim every key: (Text, Text) {
     @row(key) == if key == (name, person) { standing } else { (old self).row(key) }
+  }
+
+  claim every other: Text {
+    other == name or @headcount(other) == (old self).headcount(other)
   }
 
   claim if (old self).is_in_step() { @is_in_step() }
@@ -143,15 +220,24 @@ pub fn Standings.trim_hold(edit self, name: Str, hold: Str, standings: Map<Text,
 
 // Whether each group's headcount is that of its rows, and everyone who is held is listed.
 pub spec fn Standings.is_in_step(self) -> Bool {
-  (every name: Text { @has_headcount(name, @headcount(name)) }) and every key: (Text, Text) {
-    if @row(key)?.hold() is some(hold) {
-      @holds.row((key.0, hold)) is some(listed) and listed.has(key.1)
-    }
+  opaque
+  (every name: Text { has_headcount(@rows, name, @headcount(name)) }) and every key: (Text, Text) {
+    if @row(key)?.hold() is some(hold) { lists(@holds, (key.0, hold), key.1) }
   }
 }
 
-spec fn Standings.has_headcount(self, name: Text, headcount: Headcount) -> Bool {
-  rows = @rows.contents()
-  headcount.matched == rows.filter((key, it) => key.0 == name and it.status is :matched).size()
-    and headcount.held == rows.filter((key, it) => key.0 == name and it.hold() is not none).size()
+spec fn has_headcount(rows: Rows, name: Text, headcount: Headcount) -> Bool {
+  headcount.matched == count(rows, name, is_matched)
+    and headcount.held == count(rows, name, is_held)
+}
+
+spec fn count(rows: Rows, name: Text, is_such: fn(Standing) -> Bool) -> Int {
+  rows.contents().filter((key, it) => key.0 == name and is_such(it)).size()
+}
+
+spec fn is_matched(standing: Standing) -> Bool { standing.status is :matched }
+spec fn is_held(standing: Standing) -> Bool { standing.hold() is not none }
+
+spec fn lists(holds: Holds, key: (Text, Text), person: Text) -> Bool {
+  holds.row(key) is some(listed) and listed.has(person)
 }

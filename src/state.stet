@@ -95,20 +95,23 @@ pub fn State.clear(edit self, expiry: Expiry, now: Moment) {
   require expiry.at <= now
   claim @lost_only_expired(old self, now)
   claim if (old self).is_settled() { @is_settled() }
+  claim if (old self).standings.is_in_step() { @standings.is_in_step() }
 
   Expiry { at, group: name } = expiry
-  for key in @exceptions.all_with_key(it => it.expiry.index, at).under(name).keys() {
-    @exceptions.remove(key)
+  var handed_over = List<Text>()
+  for person in @people_due(expiry) {
+    invariant every each in handed_over { @standings.row((name, each))?.ends_at() == at }
+
+    if @exceptions.get((name, person))?.until == at { @exceptions.remove((name, person)) }
+    if @standings.get(name, person)?.ends_at() == at { handed_over.push(person) }
   }
 
-  ended = @standings.rows.all_with_key(it => it.expiry.index, at).under(name).keys()
-  @standings.save(name, ended.map(key => key.1), Map())
+  @standings.save(name, handed_over, Map())
 }
 
 // Moves a group that an older release saved into today's tables, as it is.
 pub fn State.move_older_group(edit self, name: Str) {
-  claim if (old self).is_settled() { identical(self, old self) }
-  claim every now: Moment { threshold.holds_first(old self, self, now) }
+  claim every now: Moment { @keeps_rules(old self, now) }
 
   group = @older_groups.get(name) else return
   @older_groups.remove(name)
@@ -141,6 +144,15 @@ pub spec fn State.is_settled(self) -> Bool {
       some(policy) => group.reflects(@standings.row(key), policy, @people.row(key.1))
       none => @standings.row(key) is none
     }
+  }
+}
+
+// The rules that are proved of every change.
+pub spec fn State.keeps_rules(self, earlier: State, now: Moment) -> Bool {
+  if earlier.standings.is_in_step() {
+    @standings.is_in_step()
+      and threshold.holds_first(earlier, self, now)
+      and if earlier.is_settled() { @is_settled() }
   }
 }
 
@@ -196,14 +208,9 @@ pub State is saved_state.Stored {
       tx.role >= access.admin or only_expired,
     )
 
-    // These are proved of every route and job, and never run.
+    // This is proved of every route and job, and never runs.
     if not tx.skips_proof {
-      proved require if before.standings.is_in_step() { after.standings.is_in_step() }
-      proved require if before.standings.is_in_step() {
-        threshold.holds_first(before, after, tx.now)
-      }
-
-      proved require if before.is_settled() { after.is_settled() }
+      proved require after.keeps_rules(before, tx.now)
     }
   }
 }

@@ -12,11 +12,9 @@ fn some_job() -> Job {
 }
 
 fn for_all_staff(percent: Percent) -> Group {
-  Group.new(Policy {
-    rules: [Rule { name: "all" }],
-    handover_hours: 0,
-    max_removal_percent: percent,
-  })
+  policy = Policy { rules: [Rule { name: "all" }], handover_hours: 0, max_removal_percent: percent }
+
+  Group { policy }
 }
 
 fn with_staff(before: Group, people: Str) -> Group {

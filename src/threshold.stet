@@ -1,7 +1,7 @@
 // The threshold, as a rule about any change. It's judged by the outcome alone, so it also covers
 // routes that are added later. It doesn't share src/group.stet's counting, or one slip would change
 // both.
-import ./group { Group, Review, Standing }
+import ./group { Group, Headcount, Review, Standing }
 import ./state { State }
 
 part proofs/threshold
@@ -106,6 +106,7 @@ pub spec fn has_members(state: State, name: Text, group: Group, now: Moment) -> 
 
 // An administrator may confirm a hold or end a handover, so this is about everyone else.
 pub spec fn skips_no_hold(before: Group, after: Group) -> Bool {
+  opaque
   is_within_threshold(before, after) or every person, was in before.standings {
     not (was.status is :matched and is_let_go(was, after.standings.get(person)))
   }

@@ -24,3 +24,145 @@ pub proof fn review_skips_no_hold(live: Group, after: Group, review: Review) {
   prove is_within_threshold(live, after)
     == not live.would_lose_too_many(after.policy, review.roster)
 }
+
+// It's enough to check one copy of the group, since any other has the same members.
+pub proof fn spares_if_one_does(
+  before: State,
+  after: State,
+  name: Text,
+  live: Group,
+  saved: Group,
+  now: Moment,
+) {
+  claim if has_members(before, name, live, now)
+      and after.has_group(name, saved)
+      and skips_no_hold(live, saved) {
+    spares(before, after, name, now)
+  }
+
+  if has_members(before, name, live, now)
+      and after.has_group(name, saved)
+      and skips_no_hold(live, saved) {
+    prove every was: Group {
+      every group: Group {
+        if has_members(before, name, was, now) and after.has_group(name, group) {
+          skips_no_hold(was, group)
+        }
+      }
+    } by {
+      same_members_skip_no_hold(live, saved, was, group)
+    }
+  }
+}
+
+proof fn same_members_skip_no_hold(live: Group, saved: Group, was: Group, group: Group) {
+  require live.policy == was.policy, saved.policy == group.policy
+  require every person: Text { live.standings.get(person) == was.standings.get(person) }
+  require every person: Text { saved.standings.get(person) == group.standings.get(person) }
+  require skips_no_hold(live, saved)
+  claim skips_no_hold(was, group)
+
+  permutation_of_equal_maps(live.standings, was.standings)
+  prove was.standings.count((person, _) => stays(group.standings.get(person)))
+    == was.standings.count((person, _) => stays(saved.standings.get(person)))
+  prove was.standings.count((person, _) => stays(saved.standings.get(person)))
+    == live.standings.count((person, _) => stays(saved.standings.get(person)))
+  prove was.standings.count((person, it) => leaves(it, group.standings.get(person)))
+    == was.standings.count((person, it) => leaves(it, saved.standings.get(person)))
+  prove was.standings.count((person, it) => leaves(it, saved.standings.get(person)))
+    == live.standings.count((person, it) => leaves(it, saved.standings.get(person)))
+}
+
+// A change that keeps the policy, and lets go of nobody whom a rule admits, is within the
+// threshold.
+pub proof fn spares_if_matched_stay(before: State, after: State, name: Text, now: Moment) {
+  require after.policies.row(name) == before.policies.row(name)
+  require every person: Text {
+    if before.standings.row((name, person))?.status is some(:matched) {
+      after.standings.row((name, person)) is some(kept) and kept.ends_at() is none
+    }
+  }
+
+  claim spares(before, after, name, now)
+}
+
+// So is one that takes out one of them, if the headcount allows it.
+pub proof fn spares_if_one_leaves(
+  before: State,
+  after: State,
+  name: Text,
+  person: Text,
+  now: Moment,
+) {
+  require before.standings.is_in_step()
+  require after.policies.row(name) == before.policies.row(name)
+  require before.standings.row((name, person))?.status is some(:matched)
+  require after.standings.row((name, person)) is none
+  require every other: Text {
+    other == person or after.standings.row((name, other)) == before.standings.row((name, other))
+  }
+
+  require if before.policies.row(name) is some(policy) {
+    before.standings.headcount(name).allows_one_more(policy.max_removal_percent, 1)
+  }
+
+  claim spares(before, after, name, now)
+
+  prove every was: Group {
+    every group: Group {
+      if has_members(before, name, was, now) and after.has_group(name, group) {
+        skips_no_hold(was, group)
+      }
+    }
+  } by {
+    before.standings.counts(name, was.standings)
+    one_leaver_skips_no_hold(was, group, person, before.standings.headcount(name))
+  }
+}
+
+proof fn one_leaver_skips_no_hold(was: Group, group: Group, person: Text, headcount: Headcount) {
+  require group.policy == was.policy
+  require was.standings.get(person)?.status is some(:matched), not group.standings.has(person)
+  require every other, it in was.standings { other == person or group.standings.get(other) == it }
+  require was.standings.count((_, it) => it.status is :matched) == headcount.matched
+  require was.standings.count((_, it) => it.hold() is not none) <= headcount.held
+  require headcount.allows_one_more(was.policy.max_removal_percent, 1)
+  claim skips_no_hold(was, group)
+
+  counts_without(was.standings, person)
+  spec staying = was.standings.count((each, _) => stays(group.standings.get(each)))
+  spec leaving = was.standings.count((each, it) => leaves(it, group.standings.get(each)))
+  prove staying == was.standings.count((each, it) => each != person and it.status is :matched)
+  prove leaving == was.standings.count((each, it) => each == person or it.hold() is not none)
+  fewer_are_within(leaving, headcount.held + 1, staying, was.policy.max_removal_percent)
+}
+
+proof fn fewer_are_within(leaving: Int, most: Int, staying: Int, percent: Int) {
+  require 0 <= percent <= 100, leaving <= most, most * 100 <= percent * (most + staying)
+  claim leaving * 100 <= percent * (leaving + staying)
+}
+
+// How a departure's two counts follow from a headcount.
+pub proof fn counts_without(members: Map<Text, Standing>, person: Text) {
+  require members.get(person) is some(own) and own.hold() is none
+  claim members.count((each, it) => each != person and it.status is :matched)
+    == members.count((_, it) => it.status is :matched)
+      - Int(members.get(person)?.status is some(:matched))
+  claim members.count((each, it) => each == person or it.hold() is not none)
+    == members.count((_, it) => it.hold() is not none) + 1
+
+  if members.entry_list().find_where(entry => entry.key == person) is some(at) {
+    count_differs_at(
+      members.entry_list(),
+      at,
+      it => it.key != person and it.value.status is :matched,
+      it => it.value.status is :matched,
+    )
+    count_differs_at(
+      members.entry_list(),
+      at,
+      it => it.key == person or it.value.hold() is not none,
+      it => it.value.hold() is not none,
+    )
+  }
+}
