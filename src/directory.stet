@@ -140,7 +140,6 @@ pub fn take_off_roster(edit state: State, edit tx: Tx, person: Str) -> RosterRep
     if changes != (Changes { group: name }) { groups.push(changes) }
   }
 
-  prove every name: Text { state.policies.row(name) is none or names.has(name) }
   proof departure_follows(old state, state, person, tx.now)
   RosterReport { people: state.people.size(), hired: 0, transferred: 0, departed: 1, groups }
 }

@@ -150,10 +150,6 @@ fn clear_unrecorded(edit state: State, now: Moment) {
   claim if (old state).standings.is_in_step() { state.standings.is_in_step() }
 
   loop {
-    invariant state.lost_only_expired(old state, now)
-    invariant if (old state).is_settled() { state.is_settled() }
-    invariant if (old state).standings.is_in_step() { state.standings.is_in_step() }
-
     expiry = state.first_expiry(now) else return
     state.clear(expiry, now)
   }

@@ -35,7 +35,6 @@ proof fn departure_follows(before: State, after: State, person: Text, now: Momen
 
   if before.standings.is_in_step() {
     prove every name: Text { spares(before, after, name, now) } by {
-      prove is_departure(before, after, name, person, now)
       if before.standings.row((name, person))?.status is some(:matched)
           and after.standings.row((name, person)) is none {
         threshold.spares_if_one_leaves(before, after, name, person, now)

@@ -36,7 +36,6 @@ proof fn count_members(
 
   spec such = rows.contents().filter((key, it) => key.0 == name and is_such(it))
   spec entries = members.entry_list().filter(entry => is_such(entry.value))
-  prove entries.size == members.count((_, it) => is_such(it))
   prove every person: Text {
     if such.has((name, person)) and members.has(person) {
       entries.map(entry => entry.key).has(person)

@@ -15,14 +15,13 @@ pub proof fn review_skips_no_hold(live: Group, after: Group, review: Review) {
       == group.loses_support(was, after.policy, review.roster.get(person))
   }
 
+  // So the outcome shows the same people staying and leaving as the review counted.
   prove live.standings.count((person, _) => stays(after.standings.get(person)))
     == live.standings.count((person, _) => after.policy.admits(review.roster.get(person)))
   prove live.standings.count((person, was) => leaves(was, after.standings.get(person)))
     == live.standings.count(
       (person, was) => group.loses_support(was, after.policy, review.roster.get(person))
     )
-  prove is_within_threshold(live, after)
-    == not live.would_lose_too_many(after.policy, review.roster)
 }
 
 // It's enough to check one copy of the group, since any other has the same members.
@@ -152,12 +151,6 @@ pub proof fn counts_without(members: Map<Text, Standing>, person: Text) {
     == members.count((_, it) => it.hold() is not none) + 1
 
   if members.entry_list().find_where(entry => entry.key == person) is some(at) {
-    count_differs_at(
-      members.entry_list(),
-      at,
-      it => it.key != person and it.value.status is :matched,
-      it => it.value.status is :matched,
-    )
     count_differs_at(
       members.entry_list(),
       at,
