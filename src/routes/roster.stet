@@ -11,12 +11,10 @@ import /src/state { database }
 import ./limits
 
 pub fn add_routes(edit router: http.Router<Text>) {
-  // A roster may add an entry to the history for every membership.
-  router.with(http.Options { ..limits.bulk, max_body: 32 << 20, memory: 12 << 30 }, large => {
+  router.with(http.Options { ..limits.bulk, max_body: 32 << 20 }, large => {
     large.write("PUT /roster", replace_roster)
   })
 
-  // Like any write, this may have to record a large group's expiries first.
   router.with(limits.bulk, bulk => bulk.write("DELETE /roster/:person", take_off))
 }
 
