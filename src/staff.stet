@@ -29,6 +29,10 @@ pub Label is FromText {
     key = with_one_i(unicode.name_key(text))
     if 1 <= key.char_count() <= 200 { Label { key } } else { none }
   }
+
+  // A start reads the labels of everyone who is held, and those have had their case folded already.
+  // But an older release told i from ı.
+  fn read_saved(text: Str) -> Label? { Label { key: with_one_i(text) } }
 }
 
 const dot_above = '\u{307}'
@@ -36,7 +40,7 @@ const dot_above = '\u{307}'
 // Turkish pairs i with İ and ı with I, and a label doesn't say what language it's in, so all four
 // are one letter. `name_key` has already turned I into i, and İ into i with a dot above.
 fn with_one_i(take key: Text) -> Text {
-  if key.is_ascii() { return key }
+  if not key.contains("ı") and not key.contains("\u{307}") { return key }
   var letters = "", is_on_i = false
   for c in unicode.nfd(key.replace("ı", "i")).chars {
     if is_on_i and c == dot_above { continue }

@@ -19,7 +19,12 @@ fn expect_same_in_any_case(text: Str) {
   }
 
   // It's saved as it's shown, so that has to read back too.
-  if label is some(read) { expect Label.read("{read}") == label }
+  if label is some(read) {
+    expect Label.read("{read}") == label and Label.read_saved("{read}") == label
+
+    // So does what an older release saved for it.
+    expect Label.read_saved(unicode.name_key(text)) == label
+  }
 }
 
 test "a label is the same in any case, whatever the language" (picks: List<Tricky>) {
