@@ -295,6 +295,7 @@ pub fn confirm_hold(edit state: State, name: Str, hold: Str, now: Moment) -> Cha
 
   // What's saved is that each person in it is let go, and nobody else.
   claim if result is none { identical(state, old state) }
+  claim identical(state, State { ..old state, standings: state.standings })
   claim if result is not none and (old state).standings.is_in_step() {
     every key: (Text, Text) { is_confirmation(old state, state, key, name, hold, now) }
   }
@@ -349,6 +350,7 @@ pub fn end_handover(edit state: State, name: Str, person: Str, now: Moment) -> B
 
   // It ends that person's handover, and nothing else.
   claim result == ((old state).live_standing((name, person), now)?.ends_at() is not none)
+  claim identical(state, State { ..old state, standings: state.standings })
   claim every key: (Text, Text) {
     state.standings.row(key)
       == if result and key == (name, person) { none } else { (old state).standings.row(key) }
@@ -384,6 +386,11 @@ fn save_group(edit state: State, name: Str, before: Group, after: Group, now: Mo
 
 // Saves the standings that differ, and reports them.
 fn save(edit state: State, name: Str, before: Group, after: Group, now: Moment) -> Changes {
+  proved require every person: Text {
+    before.standings.get(person) == after.standings.get(person)
+      or before.standings.get(person) == state.standings.row((name, person))
+  }
+
   claim every key: (Text, Text) {
     if key.0 == name and before.standings.get(key.1) != after.standings.get(key.1) {
       state.standings.row(key) == after.standings.get(key.1)
@@ -394,11 +401,8 @@ fn save(edit state: State, name: Str, before: Group, after: Group, now: Moment) 
 
   claim if (old state).standings.is_in_step() { state.standings.is_in_step() }
 
-  people = group.changed_people(before, after)
-  state.standings.save(name, people, after.standings)
-
   var changes = Changes { group: name }
-  for person in people {
+  for person in state.standings.save(name, before.standings, after.standings) {
     changes.add(state, person, before.standings.get(person), after.standings.get(person), now)
   }
 

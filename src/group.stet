@@ -521,35 +521,3 @@ pub spec fn Group.is_live_part_of(self, whole: Group, now: Moment) -> Bool {
   @policy == whole.policy
     and @standings.entry_list() == whole.standings.entry_list().filter(it => it.value.is_live(now))
 }
-
-// Returns those whose standing differs, in order.
-pub fn changed_people(before: Group, after: Group) -> List<Text> {
-  claim every person: Text {
-    result.has(person) == (before.standings.get(person) != after.standings.get(person))
-  }
-
-  var people = List<Text>()
-  for person, standing in before.standings {
-    invariant every each: Text {
-      people.has(each)
-        == (before.standings.has(each)
-          and not _rest.has(each)
-          and before.standings.get(each) != after.standings.get(each))
-    }
-
-    if after.standings.get(person) != standing { people.push(person) }
-  }
-
-  for person, _ in after.standings {
-    invariant every each: Text {
-      people.has(each)
-        == ((before.standings.has(each) or not _rest.has(each))
-          and before.standings.get(each) != after.standings.get(each))
-    }
-
-    if not before.standings.has(person) { people.push(person) }
-  }
-
-  people.sort()
-  people
-}

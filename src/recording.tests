@@ -394,9 +394,7 @@ test "many expiries are recorded in time and in order, however they're spread" {
     ("other{n}", group.Standing { rules: ["all"], status: :matched })
   }))
 
-  for n in 0..groups {
-    state.standings.save("g{n}", staying.keys().sorted(), staying)
-  }
+  for n in 0..groups { _ = state.standings.save("g{n}", Map(), staying) }
 
   for (until, name, person) in due {
     if is_handover {

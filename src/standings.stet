@@ -78,12 +78,22 @@ pub fn Standings.in_hold(self, name: Str, hold: Str) -> Map<Text, Standing> {
 
 pub fn Standings.headcount(self, name: Str) -> Headcount { @headcounts.get(name) else Headcount {} }
 
-// Gives each of these people the standing that they have in `standings`, which may be none.
-pub fn Standings.save(edit self, name: Str, people: [Text], standings: Map<Text, Standing>) {
+// Saves the standings that differ between `before`, which is how they're saved now, and `after`.
+// Both may leave out the rest of the group. Returns those people, in order.
+pub fn Standings.save(
+  edit self,
+  name: Str,
+  before: Map<Text, Standing>,
+  after: Map<Text, Standing>,
+) -> List<Text> {
+  proved require every person: Text {
+    before.get(person) == after.get(person) or before.get(person) == @row((name, person))
+  }
+
   claim every key: (Text, Text) {
     @row(key)
-      == if key.0 == name and people.has(key.1) {
-        standings.get(key.1)
+      == if key.0 == name and before.get(key.1) != after.get(key.1) {
+        after.get(key.1)
       } else {
         (old self).row(key)
       }
@@ -95,12 +105,13 @@ pub fn Standings.save(edit self, name: Str, people: [Text], standings: Map<Text,
 
   claim if (old self).is_in_step() { @is_in_step() }
 
+  people = changed_people(before, after)
   var headcount = @headcount(name), newly_held = Map<Text, List<Text>>()
   for at, person in people {
     invariant every key: (Text, Text) {
       @row(key)
         == if key.0 == name and people[..at].has(key.1) {
-          standings.get(key.1)
+          after.get(key.1)
         } else {
           (old self).row(key)
         }
@@ -123,8 +134,8 @@ pub fn Standings.save(edit self, name: Str, people: [Text], standings: Map<Text,
       }
     }
 
-    was = @get(name, person)
-    standing = standings.get(person)
+    was = before.get(person)
+    standing = after.get(person)
     headcount.replace(was, standing)
     if standing?.hold() is some(hold) and was?.hold() != hold {
       newly_held.get_or_insert(hold, []).push(person)
@@ -139,6 +150,41 @@ pub fn Standings.save(edit self, name: Str, people: [Text], standings: Map<Text,
   } else {
     @headcounts.put(name, headcount)
   }
+
+  people
+}
+
+// Returns those whose standing differs, in order.
+fn changed_people(before: Map<Text, Standing>, after: Map<Text, Standing>) -> List<Text> {
+  claim every person: Text {
+    result.has(person) == (before.get(person) != after.get(person))
+  }
+
+  claim result.all_distinct(person => person)
+
+  var people = List<Text>()
+  for person, standing in before {
+    invariant people.all_distinct(each => each)
+    invariant every each: Text {
+      people.has(each)
+        == (before.has(each) and not _rest.has(each) and before.get(each) != after.get(each))
+    }
+
+    if after.get(person) != standing { people.push(person) }
+  }
+
+  for person, _ in after {
+    invariant people.all_distinct(each => each)
+    invariant every each: Text {
+      people.has(each)
+        == ((before.has(each) or not _rest.has(each)) and before.get(each) != after.get(each))
+    }
+
+    if not before.has(person) { people.push(person) }
+  }
+
+  people.sort()
+  people
 }
 
 fn put_row(edit rows: Rows, key: (Text, Text), standing: read Standing?) {
@@ -184,9 +230,10 @@ pub fn Standings.set(edit self, name: Str, person: Str, standing: Standing?) {
 
   claim if (old self).is_in_step() { @is_in_step() }
 
-  var standings = Map<Text, Standing>()
-  if standing is some(kept) { standings[person] = kept }
-  @save(name, [person], standings)
+  var before = Map<Text, Standing>(), after = Map<Text, Standing>()
+  if @get(name, person) is some(was) { before[person] = was }
+  if standing is some(kept) { after[person] = kept }
+  _ = @save(name, before, after)
 }
 
 // Trims the lists of all of a group's holds. `standings` is the whole group, as it's saved.

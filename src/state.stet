@@ -98,15 +98,17 @@ pub fn State.clear(edit self, expiry: Expiry, now: Moment) {
   claim if (old self).standings.is_in_step() { @standings.is_in_step() }
 
   Expiry { at, group: name } = expiry
-  var handed_over = List<Text>()
+  var ended = Map<Text, Standing>()
   for person in @people_due(expiry) {
-    invariant every each in handed_over { @standings.row((name, each))?.ends_at() == at }
+    invariant every each, it in ended { @standings.row((name, each)) == it and it.ends_at() == at }
 
     if @exceptions.get((name, person))?.until == at { @exceptions.remove((name, person)) }
-    if @standings.get(name, person)?.ends_at() == at { handed_over.push(person) }
+    if @standings.get(name, person) is some(standing) and standing.ends_at() == at {
+      ended[person] = standing
+    }
   }
 
-  @standings.save(name, handed_over, Map())
+  _ = @standings.save(name, ended, Map())
 }
 
 // Moves a group that an older release saved into today's tables, as it is.
@@ -116,7 +118,7 @@ pub fn State.move_older_group(edit self, name: Str) {
   group = @older_groups.get(name) else return
   @older_groups.remove(name)
   @policies.insert(name, group.policy)
-  @standings.save(name, group.standings.keys().sorted(), group.standings)
+  _ = @standings.save(name, @standings.of_group(name), group.standings)
   @is_reviewed = false
 }
 

@@ -24,11 +24,11 @@ fn with_staff(before: Group, people: Str) -> Group {
 
 // Replaces the group, or deletes it, without any of the checks that a route makes.
 fn State.put_crm(edit self, group: Group?) {
-  @standings.save("crm", @standings.of_group("crm").keys(), Map())
+  _ = @standings.save("crm", @standings.of_group("crm"), Map())
   @policies.remove("crm")
   kept = group else return
   @policies.put("crm", kept.policy)
-  @standings.save("crm", kept.standings.keys(), kept.standings)
+  _ = @standings.save("crm", Map(), kept.standings)
 }
 
 // The group may lose half of its members. Bo, Cy and Di are held, and Ed has an exception.
