@@ -100,3 +100,10 @@ def promptly(what):
     took = time.monotonic() - began
     print(f"{what}: {took:.1f} s", flush=True)
     assert took < 30, (what, took)
+
+
+def staff(count, id_size, label_size):
+    return [
+        person(f"{n:0{id_size}}", f"{n % 200:0{label_size}}", f"{n % 50:0{label_size}}")
+        for n in range(count)
+    ]
