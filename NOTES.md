@@ -33,7 +33,7 @@ None.
 - An exception can't keep someone out of a group.
 - A roster lists everyone, so whoever it omits has left the company. The last one to be saved wins, and two that overlap may be saved in either order. One bad or repeated entry refuses all of it.
 - The ids of people, groups and rules are compared exactly. Each is 1 to 100 ASCII letters, digits or `._-@+'`, and doesn't begin with a dot.
-- Departments and locations ignore case and surrounding spaces. They're kept and shown with their case folded, so "Straße" is "strasse", and may have 200 characters in that form.
+- Departments and locations ignore case and surrounding spaces, and the dot of an i even under another accent. They're kept and shown with their case folded, so "Straße" is "strasse", and may have 200 characters in that form.
 - A condition that's null, an empty list or misspelled is refused, and so are levels in the wrong order.
 - Any change of department, location or level is a change of job. Losing a rule because it was edited earns no handover.
 - A handover lasts up to a year. A second transfer, or an edit of the period, doesn't move its end. Leaving the company ends it, subject to the threshold, and so does a roster that brings them back under a rule.
