@@ -37,7 +37,7 @@ def entries_after(seq):
 def check(what, grants, is_stopped):
     """Each grant is how long after the first it runs out, its group and its person."""
     groups = {group for _, group, _ in grants} - {"all"}
-    lead = timedelta(seconds=3 + len(grants) / 3_000)
+    lead = timedelta(seconds=3 + len(grants) / 2_000)
 
     # On a slow machine, the first runs out too soon, so this starts again with more time.
     for attempt in itertools.count():
