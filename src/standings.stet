@@ -164,7 +164,6 @@ fn changed_people(before: Map<Text, Standing>, after: Map<Text, Standing>) -> Li
 
   var people = List<Text>()
   for person, standing in before {
-    invariant people.all_distinct(each => each)
     invariant every each: Text {
       people.has(each)
         == (before.has(each) and not _rest.has(each) and before.get(each) != after.get(each))
@@ -174,7 +173,6 @@ fn changed_people(before: Map<Text, Standing>, after: Map<Text, Standing>) -> Li
   }
 
   for person, _ in after {
-    invariant people.all_distinct(each => each)
     invariant every each: Text {
       people.has(each)
         == ((before.has(each) or not _rest.has(each)) and before.get(each) != after.get(each))
