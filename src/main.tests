@@ -4,22 +4,18 @@ import server/access_test { Customer }
 import server/request_search
 import server/scenarios { checkpoint, kill, move_clock, start }
 import ./scenes {
-  admin, entries, grant_for, members_of, nightly, put_group, reader, sales_rule, submit, take_off,
-  with_server,
+  Company, admin, entries, four_sellers, grant_for, members_of, nightly, put_group, reader,
+  sales_rule, submit, take_off, with_company, with_server,
 }
 
 with scenarios
 
-const everyone = "ann:sales bo:sales cy:sales di:sales"
-
-fn set_up(group: Str) {
-  _ = put_group(group, sales_rule, percent: 25)
-  _ = submit(everyone)
-}
+// Each group has four members, and may lose a quarter of them.
+const one_group = Company { people: four_sellers, percent: 25 }
+const two_groups = Company { ..one_group, groups: [("crm", sales_rule), ("wiki", sales_rule)] }
 
 test "the same roster sent twice at once is applied once" {
-  with_server(() => {
-    set_up("crm")
+  with_company(one_group, () => {
     changed =
       simulate(only: [], () => tasks.map_index(2, _ => submit("ann:sales").int_at("groups.size")))
     expect changed.sorted() == [0, 1]
@@ -28,8 +24,7 @@ test "the same roster sent twice at once is applied once" {
 }
 
 test "confirmations that race a roster remove only people who were shown and are still gone" {
-  with_server(() => {
-    set_up("crm")
+  with_company(one_group, () => {
     hold = submit("ann:sales bo:sales").text_at("groups.0.hold")
     statuses = simulate(only: [], () => tasks.map_index(3, i => {
       if i == 0 { return submit("cy:sales").status() }
@@ -43,9 +38,7 @@ test "confirmations that race a roster remove only people who were shown and are
 }
 
 test "whatever fails, a roster reaches every group or none, and can be sent again" {
-  with_server(() => {
-    set_up("crm")
-    set_up("wiki")
+  with_company(two_groups, () => {
     tonight = "ann:sales bo:sales cy:sales ed:sales"
     reply = simulate(() => submit(tonight))
 
@@ -62,8 +55,7 @@ test "whatever fails, a roster reaches every group or none, and can be sent agai
 }
 
 test "the same person taken off twice at once leaves once" {
-  with_server(() => {
-    set_up("crm")
+  with_company(one_group, () => {
     statuses = simulate(only: [], () => tasks.map_index(2, _ => take_off("di").status()))
     expect statuses.sorted() == [200, 404]
     expect members_of("crm") == "ann bo cy" and entries().size == 5
@@ -86,9 +78,7 @@ test "departures that are sent at once are each judged alone against the thresho
 }
 
 test "departures that race each other and a roster are each applied once" {
-  with_server(() => {
-    _ = put_group("crm", sales_rule)
-    _ = submit(everyone)
+  with_company(Company { people: four_sellers }, () => {
     departed = simulate(only: [], () => tasks.map_index(3, i => {
       reply = if i == 2 { submit("ann:sales") } else { take_off(["cy", "di"][i]) }
       if reply.status() == 404 { 0 } else { reply.int_at("departed") }
@@ -100,9 +90,7 @@ test "departures that race each other and a roster are each applied once" {
 }
 
 test "whatever fails, a departure reaches every group or none, and can be sent again" {
-  with_server(() => {
-    set_up("crm")
-    set_up("wiki")
+  with_company(two_groups, () => {
     reply = simulate(() => take_off("di"))
 
     is_saved = reader().get("/people/di").status() == 404
@@ -118,12 +106,11 @@ test "whatever fails, a departure reaches every group or none, and can be sent a
 }
 
 test "what's read while a roster races an expiry is the start of the final history" {
-  with_server(() => {
-    set_up("crm")
+  with_company(one_group, () => {
     _ = grant_for(1h, "crm", "ed")
     move_clock(1h)
     pages = simulate(only: [], () => tasks.map_index(3, i => {
-      if i == 0 { _ = submit("{everyone} ed:sales") }
+      if i == 0 { _ = submit("{four_sellers} ed:sales") }
       entries("after=5")
     }))
 
@@ -133,8 +120,8 @@ test "what's read while a roster races an expiry is the start of the final histo
   })
 }
 
-fn set_up_company(name: Str) -> Customer {
-  set_up(name)
+fn set_up_customer(name: Str) -> Customer {
+  Company { ..one_group, groups: [(name, sales_rule)] }.set_up()
   _ = grant_for(24h, name, "ed")
   hold = submit("ann:legal bo:legal cy:sales di:sales").text_at("groups.0.hold")
   _ = admin().post("/groups/{name}/holds/{hold}/confirm", "")
@@ -145,7 +132,7 @@ fn set_up_company(name: Str) -> Customer {
 
 test "no sequence of requests breaks a rule or panics" (seed: request_search.Seed) {
   set_time_limit(120s)
-  request_search.run(with_server, seed, set_up_company)
+  request_search.run(with_server, seed, set_up_customer)
 }
 
 test "the server doesn't start if one token has two roles" {
@@ -174,7 +161,7 @@ test "a reader can't write, and the nightly job can only change the roster" {
 
 fn set_up_roles(name: Str) -> Customer {
   Customer {
-    ..set_up_company(name),
+    ..set_up_customer(name),
     refused: [
       (reader(), "POST PUT PATCH DELETE /*"),
       (nightly(), "POST PUT PATCH DELETE /* except /roster /roster/:person"),

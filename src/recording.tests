@@ -8,27 +8,21 @@ import ./older
 import ./policy
 import ./staff
 import ./scenes {
-  admin, entries, grant_for, history_lines, list_at, members_at, put_group, reader, sales_rule,
-  submit, support_of, with_server,
+  Company, admin, entries, grant_for, history_lines, list_at, members_at, put_group, reader,
+  sales_rule, submit, support_of, with_company, with_server,
 }
 import ./group
 
 with scenarios
 
-const sellers = `{"name":"sellers","departments":["Sales"]}`
-
-fn set_up() {
-  _ = put_group("crm", sellers, handover_hours: 72, percent: 50)
-  _ = submit("bo:sales ann:sales")
-}
+const company = Company { people: "bo:sales ann:sales", handover_hours: 72, percent: 50 }
 
 fn supports_in(seq: Int) -> Text {
   reader().get("/history?after={seq - 1}").json_at("entries.0.supports")
 }
 
 test "a roster's entries share a time, and one that's repeated or refused adds none" {
-  with_server(() => {
-    set_up()
+  with_company(company, () => {
     _ = submit("bo:sales ann:sales")
     expect submit("ann:sales ann:sales cy:sales").status() == 400
 
@@ -39,14 +33,13 @@ test "a roster's entries share a time, and one that's repeated or refused adds n
       == `{"seq":2,"at":`
         + json.encode(at)
         + `,"group":"crm","person":"bo","change":"joined",`
-        + `"supports":[{"kind":"rule","rules":["sellers"]}],"cause":"roster","by":"nightly"}`
+        + `"supports":[{"kind":"rule","rules":["sales"]}],"cause":"roster","by":"nightly"}`
   })
 }
 
 test "one request's entries go by group and then person, and creating a group is an edit" {
-  with_server(() => {
-    set_up()
-    _ = put_group("ads", sellers)
+  with_company(company, () => {
+    _ = put_group("ads", sales_rule)
     _ = submit("cy:sales bo:legal ann:sales")
     _ = admin().delete("/groups/crm/handovers/bo")
     expect history_lines("after=2") == [
@@ -62,18 +55,17 @@ test "one request's entries go by group and then person, and creating a group is
 }
 
 test "renaming a rule is recorded, but changing only the threshold isn't" {
-  with_server(() => {
-    set_up()
-    _ = put_group("crm", sales_rule)
-    _ = put_group("crm", sales_rule, percent: 10)
+  with_company(company, () => {
+    renamed = `{"name":"renamed","departments":["Sales"]}`
+    _ = put_group("crm", renamed)
+    _ = put_group("crm", renamed, percent: 10)
     expect history_lines("after=2&person=ann") == ["3 crm ann changed edit admin"]
-    expect supports_in(3) == `[{"kind":"rule","rules":["sales"]}]`
+    expect supports_in(3) == `[{"kind":"rule","rules":["renamed"]}]`
   })
 }
 
 test "`at` doesn't decrease when the clock is set back" {
-  with_server(() => {
-    set_up()
+  with_company(company, () => {
     move_clock(-5h)
     _ = grant_for(24h, "crm", "cy")
     expect entries()[2].at == entries()[1].at
@@ -106,8 +98,7 @@ fn expect_bo_left_at(until: Moment) {
 }
 
 test "a group's whole life is recorded, and outlasts it" {
-  with_server(() => {
-    set_up()
+  with_company(company, () => {
     until = move_bo()
     handover = support_of("crm", "bo")
     stop_for(100h)
@@ -119,7 +110,7 @@ test "a group's whole life is recorded, and outlasts it" {
     expect_bo_left_at(until)
 
     hold = submit("").text_at("groups.0.hold")
-    expect supports_in(5) == `[{"kind":"rule","rules":["sellers"],"hold":"` + hold + `"}]`
+    expect supports_in(5) == `[{"kind":"rule","rules":["sales"],"hold":"` + hold + `"}]`
     _ = admin().post("/groups/crm/holds/{hold}/confirm", "")
 
     now = Clock.now()
@@ -147,8 +138,7 @@ test "a group's whole life is recorded, and outlasts it" {
 }
 
 test "an exception that runs out leaves a rule's support" {
-  with_server(() => {
-    set_up()
+  with_company(company, () => {
     _ = grant_for(1h, "crm", "ann")
     wait(1h)
     expect history_lines("after=3") == ["4 crm ann changed expiry -"]
@@ -157,10 +147,9 @@ test "an exception that runs out leaves a rule's support" {
 }
 
 test "nothing is recorded when a handover that's set aside runs out" {
-  with_server(() => {
-    set_up()
+  with_company(company, () => {
     _ = move_bo()
-    _ = put_group("crm", `{"name":"sellers","departments":["Sales","Legal"]}`)
+    _ = put_group("crm", `{"name":"sales","departments":["Sales","Legal"]}`)
     wait(100h)
     expect history_lines("after=3") == ["4 crm bo changed edit admin"]
     expect supports_in(4) == supports_in(1)
@@ -170,9 +159,9 @@ test "nothing is recorded when a handover that's set aside runs out" {
 test "expiries go by time, group and person, with one entry for each membership" {
   is_stopped = each(false, true)
   with_server(() => {
-    _ = put_group("crm-2", sellers, handover_hours: 72)
+    _ = put_group("crm-2", sales_rule, handover_hours: 72)
     _ = put_group("ads", "")
-    set_up()
+    company.set_up()
     until = move_bo()
     grant_until(until + 1ms, "ads", "al")
     for (group, person) in [("crm", "cy"), ("crm", "bo"), ("crm", "al"), ("ads", "di")] {
@@ -197,8 +186,7 @@ test "expiries go by time, group and person, with one entry for each membership"
 // The jobs take a while to notice that the clock has moved.
 test "a read or a write records an expiry before the job does, and that's final" {
   is_read_first = each(false, true)
-  with_server(() => {
-    set_up()
+  with_company(company, () => {
     _ = move_bo()
     move_clock(72h)
     if is_read_first { expect entries().size == 4 }
@@ -210,8 +198,7 @@ test "a read or a write records an expiry before the job does, and that's final"
 }
 
 test "an expiry that falls within a millisecond is read from that moment, with its exact time" {
-  with_server(() => {
-    set_up()
+  with_company(company, () => {
     second = Moment.from_seconds(Clock.now().seconds() + 2)
     grant_until(second + 700us, "crm", "cy")
     grant_until(second + 300us, "crm", "di")
@@ -226,8 +213,7 @@ test "an expiry that falls within a millisecond is read from that moment, with i
 }
 
 test "the history isn't shown without an expiry that can't be saved" {
-  with_server(() => {
-    set_up()
+  with_company(company, () => {
     _ = grant_for(1h, "crm", "cy")
     set_disk_fault(:error)
     expect entries().size == 3
@@ -259,7 +245,7 @@ const older_database = saved_state.Database<OlderState>.new()
 fn save_older_data() {
   seller = json.decode<staff.Job>(`{"department":"sales","location":"oslo","level":1}`)
   lawyer = json.decode<staff.Job>(`{"department":"legal","location":"oslo","level":1}`)
-  for_sellers = json.decode<policy.Policy>(scenes.policy_with(sellers))
+  for_sellers = json.decode<policy.Policy>(scenes.policy_with(sales_rule))
   var made = State {}, tx = saved_state.fake_tx("admin", Clock.now())
   _ = directory.submit_roster(edit made, edit tx, Map.of_pairs([("ann", seller), ("bo", seller)]))
   for name in ["crm", "wiki"] {
@@ -412,7 +398,7 @@ test "many expiries are recorded in time and in order, however they're spread" {
 
 test "handovers that began one by one all end during a stop, before the next call" {
   with_server(() => {
-    for n in 0..5 { _ = put_group("g{n}", sellers) }
+    for n in 0..5 { _ = put_group("g{n}", sales_rule) }
     for moved in 0..=72 {
       _ = submit(
         List.filled_by(80, n => "p{n}:{if n < moved { "legal" } else { "sales" }}").join(" ")

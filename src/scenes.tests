@@ -49,6 +49,31 @@ pub fn put_group(name: Str, rules: Str, handover_hours: Int = 48, percent: Int =
   admin().put("/groups/{name}", policy_with(rules, handover_hours, percent))
 }
 
+// What a scene begins with. Its groups share a handover period and a threshold.
+pub data Company {
+  groups: List<(Text, Text)> = [("crm", sales_rule)],  // Each has a name and its rules.
+  handover_hours: Int = 48,
+  percent: Int = 100,
+  people: Text? = none,  // the first roster
+}
+
+pub const four_sellers = "ann:sales bo:sales cy:sales di:sales"
+
+pub fn Company.set_up(self) {
+  for (name, rules) in @groups {
+    expect put_group(name, rules, @handover_hours, @percent).status() == 201
+  }
+
+  if @people is some(people) { expect submit(people).status() == 200 }
+}
+
+pub fn with_company(company: Company, scene: fn()) {
+  with_server(() => {
+    company.set_up()
+    scene()
+  })
+}
+
 // Returns the members' ids, with spaces between them.
 pub fn members_of(group: Str) -> Text { people_in(reader().get("/groups/{group}/members")) }
 

@@ -1,20 +1,11 @@
 import time
 import server/scenarios { move_clock, wait }
-import /src/scenes {
-  admin, grant_for, members_of, nightly, put_group, reader, sales_rule, submit, with_server,
-}
+import /src/scenes { Company, admin, grant_for, members_of, nightly, reader, submit, with_company }
 
 with scenarios
 
-fn with_group(scene: fn()) {
-  with_server(() => {
-    _ = put_group("crm", sales_rule)
-    scene()
-  })
-}
-
 test "an exception outlasts every roster, and ends for good when it expires" {
-  with_group(() => {
+  with_company(Company {}, () => {
     expect grant_for(24h, "crm", "ann").status() == 201
 
     // She was in already, so she doesn't join.
@@ -38,7 +29,7 @@ test "an exception outlasts every roster, and ends for good when it expires" {
 }
 
 test "a membership lasts until the later of its exception and its handover" {
-  with_group(() => {
+  with_company(Company {}, () => {
     _ = submit("ann:sales bo:sales")
     _ = grant_for(24h, "crm", "ann")
     _ = grant_for(72h, "crm", "bo")
@@ -51,7 +42,7 @@ test "a membership lasts until the later of its exception and its handover" {
 }
 
 test "an exception is extended, and then revoked" {
-  with_group(() => {
+  with_company(Company {}, () => {
     _ = grant_for(1h, "crm", "ann")
     expect grant_for(5h, "crm", "ann").status() == 200
     wait(2h)
@@ -64,7 +55,7 @@ test "an exception is extended, and then revoked" {
 }
 
 test "an exception needs an administrator, a group, a reason and a time to come" {
-  with_group(() => {
+  with_company(Company {}, () => {
     path = "/groups/crm/exceptions/o'neil@example.com"
     distant = `{"reason":"audit","until":"9999-12-31T23:59:59Z"}`
     expect nightly().put(path, distant).status() == 403
@@ -79,7 +70,7 @@ test "an exception needs an administrator, a group, a reason and a time to come"
 }
 
 test "an expiry that falls after the year 9999 in UTC is refused" {
-  with_group(() => {
+  with_company(Company {}, () => {
     body = `{"reason":"audit","until":"9999-12-31T23:59:59-05:00"}`
     reply = admin().put("/groups/crm/exceptions/ann", body)
     expect reply.status() == 400 and reply.text_at("field") == "until"
@@ -91,7 +82,7 @@ type Hour = Int where 0 <= it <= 23
 
 test "an expiry is accepted exactly if it can be shown in RFC 3339" (hour: Hour, offset: Hour) {
   until = "{each(2030, 9999)}-12-31T{hour.zero_pad(2)}:00:00{each("+", "-")}{offset.zero_pad(2)}:00"
-  with_group(() => {
+  with_company(Company {}, () => {
     body = json.object().put("reason", "audit").put("until", until).finish()
     is_accepted = admin().put("/groups/crm/exceptions/ann", body).status() == 201
     shown = if is_accepted {

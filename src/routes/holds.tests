@@ -1,34 +1,26 @@
 import server/scenarios { Reply, wait }
 import /src/scenes {
-  admin, members_of, nightly, put_group, reader, sales_rule, submit, support_of, take_off,
-  with_server,
+  Company, admin, four_sellers, members_of, nightly, put_group, reader, sales_rule, submit,
+  support_of, take_off, with_company,
 }
 
 with scenarios
 
-const everyone = "ann:sales bo:sales cy:sales di:sales"
-
-// The group has four members, and may lose a quarter of them.
-fn with_group(scene: fn()) {
-  with_server(() => {
-    _ = put_group("crm", sales_rule, percent: 25)
-    _ = submit(everyone)
-    scene()
-  })
-}
+// Crm has four members, and may lose a quarter of them.
+const company = Company { people: four_sellers, percent: 25 }
 
 fn hold_by(people: Str) -> Text { submit(people).text_at("groups.0.hold") }
 fn confirm_path(hold: Str) -> Text { "/groups/crm/holds/{hold}/confirm" }
 fn confirm_as_admin(hold: Str) -> Reply { admin().post(confirm_path(hold), "") }
 
 test "a removal exactly at the threshold goes ahead" {
-  with_group(() => {
+  with_company(company, () => {
     expect submit("ann:sales bo:sales cy:sales").json_at("groups.0.left") == `["di"]`
   })
 }
 
 test "larger removals wait for an administrator, while joins go ahead" {
-  with_group(() => {
+  with_company(company, () => {
     hold = hold_by("ann:sales bo:sales ed:sales")
     expect support_of("crm", "cy") == `[{"kind":"rule","rules":["sales"],"hold":"` + hold + `"}]`
     expect reader().get("/holds").json_at("holds.0.people") == `["cy","di"]`
@@ -42,7 +34,7 @@ test "larger removals wait for an administrator, while joins go ahead" {
 }
 
 test "joiners don't dilute a removal, even when the roster is sent again" {
-  with_group(() => {
+  with_company(company, () => {
     roster = "ann:sales bo:sales e:sales f:sales g:sales h:sales i:sales"
     expect submit(roster).json_at("groups.0.held") == `["cy","di"]`
     expect submit(roster).int_at("groups.size") == 0
@@ -51,7 +43,7 @@ test "joiners don't dilute a removal, even when the roster is sent again" {
 }
 
 test "a corrected roster takes people out of a hold, and the rest still wait" {
-  with_group(() => {
+  with_company(company, () => {
     hold = hold_by("")
     report = submit("ann:sales bo:sales cy:sales")
     expect report.json_at("groups.0.restored") == `["ann","bo","cy"]`
@@ -61,7 +53,7 @@ test "a corrected roster takes people out of a hold, and the rest still wait" {
 }
 
 test "a later removal adds to those that wait, but isn't confirmed with them" {
-  with_group(() => {
+  with_company(company, () => {
     first = hold_by("ann:sales bo:sales")
     second = hold_by("ann:sales")
     expect confirm_as_admin(first).json_at("left") == `["cy","di"]`
@@ -70,9 +62,9 @@ test "a later removal adds to those that wait, but isn't confirmed with them" {
 }
 
 test "a hold that was undone can't confirm a later one" {
-  with_group(() => {
+  with_company(company, () => {
     stale = hold_by("")
-    _ = submit(everyone)
+    _ = submit(four_sellers)
     _ = submit("")
     expect confirm_as_admin(stale).status() == 404
     expect members_of("crm") == "ann bo cy di"
@@ -80,7 +72,7 @@ test "a hold that was undone can't confirm a later one" {
 }
 
 test "an edit's hold that was undone can't confirm a later edit's" {
-  with_group(() => {
+  with_company(company, () => {
     stale = put_group("crm", "", percent: 25).text_at("hold")
     _ = put_group("crm", sales_rule, percent: 25)
     _ = put_group("crm", "", percent: 25)
@@ -90,7 +82,7 @@ test "an edit's hold that was undone can't confirm a later edit's" {
 }
 
 test "a mass transfer doesn't empty the group when its handovers would have ended" {
-  with_group(() => {
+  with_company(company, () => {
     hold = hold_by("ann:sails bo:sails cy:sails di:sails")
     wait(49h)
     expect members_of("crm") == "ann bo cy di"
@@ -99,7 +91,7 @@ test "a mass transfer doesn't empty the group when its handovers would have ende
 }
 
 test "a confirmed transfer gets the rest of its handover, even if a roster had missed them" {
-  with_group(() => {
+  with_company(company, () => {
     hold = hold_by("ann:sales")
     _ = submit("ann:sales bo:legal")
     wait(24h)
@@ -113,7 +105,7 @@ test "a confirmed transfer gets the rest of its handover, even if a roster had m
 }
 
 test "a hold neither shortens nor extends a handover that had begun" {
-  with_group(() => {
+  with_company(company, () => {
     _ = submit("ann:legal bo:sales cy:sales di:sales")
     support = support_of("crm", "ann")
     expect submit("").int_at("groups.0.held.size") == 4
@@ -126,16 +118,16 @@ test "a hold neither shortens nor extends a handover that had begun" {
 }
 
 test "a rule's edit is held too, even if it raises the threshold" {
-  with_group(() => {
+  with_company(company, () => {
     hold = put_group("crm", "", percent: 100).text_at("hold")
-    _ = submit(everyone)
+    _ = submit(four_sellers)
     expect members_of("crm") == "ann bo cy di"
     expect confirm_as_admin(hold).int_at("left.size") == 4
   })
 }
 
 test "a rule's edit earns no handover, even for someone who changes jobs while it's held" {
-  with_group(() => {
+  with_company(company, () => {
     hold = put_group("crm", "", percent: 25).text_at("hold")
     _ = submit("ann:sales:oslo:2 bo:legal cy:sales di:sales")
     expect confirm_as_admin(hold).json_at("left") == `["ann","bo","cy","di"]`
@@ -144,7 +136,7 @@ test "a rule's edit earns no handover, even for someone who changes jobs while i
 
 test "a departure is held only in a group whose threshold it's over, whoever calls" {
   caller = each("nightly", "admin")
-  with_group(() => {
+  with_company(company, () => {
     _ = put_group("vault", sales_rule, percent: 24)
     report = scenes.client(caller).delete("/roster/di")
     expect report.json_at("groups.0.left") == `["di"]`
@@ -159,7 +151,7 @@ test "a departure is held only in a group whose threshold it's over, whoever cal
 }
 
 test "a departure neither carries out a held removal nor joins its hold" {
-  with_group(() => {
+  with_company(company, () => {
     first = hold_by("ann:sales bo:sales cy:legal di:legal")
     expect take_off("di").json_at("groups") == "[]"
     second = take_off("bo").text_at("groups.0.hold")
@@ -172,7 +164,7 @@ test "a departure neither carries out a held removal nor joins its hold" {
 }
 
 test "a held departure earns no handover, even if they're hired into another job" {
-  with_group(() => {
+  with_company(company, () => {
     _ = take_off("di")
     hold = take_off("cy").text_at("groups.0.hold")
     expect submit("ann:sales bo:sales cy:legal").int_at("hired") == 1
@@ -181,7 +173,7 @@ test "a held departure earns no handover, even if they're hired into another job
 }
 
 test "a hold is confirmed for those who are still in it, whichever way the others left it" {
-  with_group(() => {
+  with_company(company, () => {
     _ = submit("ann:legal bo:sales cy:sales di:sales")
     hold = hold_by("")
     expect admin().delete("/groups/crm/handovers/ann").status() == 204
@@ -193,5 +185,5 @@ test "a hold is confirmed for those who are still in it, whichever way the other
 }
 
 test "an id that no hold could have is 404" {
-  with_group(() => { expect confirm_as_admin("x".repeat(4_000)).status() == 404 })
+  with_company(company, () => { expect confirm_as_admin("x".repeat(4_000)).status() == 404 })
 }

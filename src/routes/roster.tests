@@ -1,7 +1,7 @@
 import server/scenarios { anonymous, power_loss, start, wait }
 import /src/scenes {
-  admin, client, entries, grant_for, history_lines, members_of, nightly, put_group, reader, submit,
-  with_server,
+  Company, admin, client, entries, grant_for, history_lines, members_of, nightly, put_group, reader,
+  sales_rule, submit, with_company, with_server,
 }
 
 with scenarios
@@ -86,13 +86,11 @@ test "only the nightly job or an administrator submits a roster" {
 }
 
 // Ann, Bo, Cy, Di and Ed are in crm and wiki, which may each lose half of their members.
-fn with_sellers(scene: fn()) {
-  with_server(() => {
-    _ = put_group("crm", `{"name":"sellers","departments":["Sales"]}`, 72, percent: 50)
-    _ = put_group("wiki", `{"name":"staff"}`, 72, percent: 50)
-    _ = submit("ann:sales bo:sales cy:sales di:sales ed:sales")
-    scene()
-  })
+const company = Company {
+  groups: [("crm", sales_rule), ("wiki", `{"name":"staff"}`)],
+  handover_hours: 72,
+  percent: 50,
+  people: "ann:sales bo:sales cy:sales di:sales ed:sales",
 }
 
 // Returns the report of a departure in which `person` left these groups, and nothing else changed.
@@ -107,7 +105,7 @@ fn report_in(reply: scenarios.Reply) -> directory.RosterReport {
 }
 
 test "people are taken off between nights, until a roster lists them again" {
-  with_sellers(() => {
+  with_company(company, () => {
     expect report_in(scenes.take_off("bo")) == departure_report(4, "bo", ["crm", "wiki"])
     expect reader().get("/people/bo").status() == 404
     power_loss()
