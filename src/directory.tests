@@ -2,9 +2,11 @@
 // report and every read. The model shares no code with the server.
 import json { Json }
 import server/scenarios { Reply, kill, start, wait }
-import ./scenes { admin, entries, grant_for, list_at, put_group, reader, submit, with_server }
+import ./scenes {
+  admin, confirm, entries, grant_for, list_at, put_group, reader, submit, with_server,
+}
 import ./history { Cause, Change, Entry }
-import ./staff { Job }
+import ./samples { job_in }
 
 type Department = sales | legal
 type Location = oslo | lima
@@ -273,7 +275,7 @@ fn Team.confirm_hold_of(edit self, one: Int, staff: [Employee], today: Int) {
     }
   }
 
-  reply = admin().post("/groups/{@name}/holds/{hold}/confirm", "")
+  reply = confirm(@name, hold)
   expect reply.status() == status
   if status == 200 { expect json.decode<Report>(reply.body) == report }
 }
@@ -477,8 +479,7 @@ test "the server agrees with a plain model" (crm: Settings, wiki: Settings, acti
 
 // This calls the functions directly, so the job that clears expired handovers never runs.
 test "a new roster clears a handover that has run out, but the same roster saves nothing" {
-  seller = json.decode<Job>(json.encode(Desk {}))
-  lawyer = json.decode<Job>(json.encode(Desk { department: :legal }))
+  (seller, lawyer) = (job_in("Sales"), job_in("Legal"))
   policy = json.decode<Policy>(scenes.policy_with(scenes.sales_rule))
   var state = State {}, tx = saved_state.fake_tx("admin", Moment.epoch())
   _ = define_group(edit state, edit tx, "crm", policy)

@@ -1,5 +1,5 @@
-import json
 import ./policy { Rule }
+import ./samples { job_in }
 
 type Level = Int where 1 <= it <= 3
 type Days = Int where 0 <= it <= 3
@@ -15,10 +15,7 @@ fn Settings.policy(self) -> Policy {
   }
 }
 
-fn ann_at(level: Level) -> Roster {
-  job = json.object().put("department", "sales").put("location", "oslo").put("level", level)
-  Map.of_pairs([("ann", json.decode<Job>(job.finish()))])
-}
+fn ann_at(level: Level) -> Roster { Map.of_pairs([("ann", job_in("Sales", level: level))]) }
 
 type Event = move_to(Level) | edit_policy(Settings) | confirm | next_day
 

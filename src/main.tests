@@ -4,7 +4,7 @@ import server/access_test { Customer }
 import server/request_search
 import server/scenarios { checkpoint, kill, move_clock, start }
 import ./scenes {
-  Company, admin, entries, four_sellers, grant_for, members_of, nightly, put_group, reader,
+  Company, admin, confirm, entries, four_sellers, grant_for, members_of, nightly, put_group, reader,
   sales_rule, submit, take_off, with_company, with_server,
 }
 
@@ -28,7 +28,7 @@ test "confirmations that race a roster remove only people who were shown and are
     hold = submit("ann:sales bo:sales").text_at("groups.0.hold")
     statuses = simulate(only: [], () => tasks.map_index(3, i => {
       if i == 0 { return submit("cy:sales").status() }
-      admin().post("/groups/crm/holds/{hold}/confirm", "").status()
+      confirm("crm", hold).status()
     }))
 
     expect statuses.sorted() == [200, 200, 404]
@@ -124,7 +124,7 @@ fn set_up_customer(name: Str) -> Customer {
   Company { ..one_group, groups: [(name, sales_rule)] }.set_up()
   _ = grant_for(24h, name, "ed")
   hold = submit("ann:legal bo:legal cy:sales di:sales").text_at("groups.0.hold")
-  _ = admin().post("/groups/{name}/holds/{hold}/confirm", "")
+  _ = confirm(name, hold)
   _ = admin().delete("/groups/{name}/handovers/bo")
   _ = submit("ann:legal")
   Customer { people: [admin(), nightly(), reader()] }

@@ -1,6 +1,7 @@
+import ./samples { job_in }
+
 fn admits(rule: Str, department: Str, location: Str, level: Int) -> Bool {
-  job = json.object().put("department", department).put("location", location).put("level", level)
-  json.decode<Rule>(rule).admits(json.decode<Job>(job.finish()))
+  json.decode<Rule>(rule).admits(job_in(department, location, level))
 }
 
 const narrow =

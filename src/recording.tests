@@ -1,15 +1,16 @@
 import json
 import settings
-import server/scenarios { kill, move_clock, set_disk_fault, start, wait }
+import server/scenarios { move_clock, set_disk_fault, start, wait }
 import server/store
 import ./main
 import ./membership { Exception }
 import ./older
 import ./policy
+import ./samples { job_in }
 import ./staff
 import ./scenes {
-  Company, admin, entries, grant_for, history_lines, list_at, members_at, put_group, reader,
-  sales_rule, submit, support_of, with_company, with_server,
+  Company, admin, confirm, entries, grant_for, grant_until, history_lines, list_at, members_at,
+  put_group, reader, sales_rule, stop_for, submit, support_of, with_company, with_server,
 }
 import ./group
 
@@ -72,17 +73,6 @@ test "`at` doesn't decrease when the clock is set back" {
   })
 }
 
-fn stop_for(period: Duration) {
-  kill()
-  wait(period)
-  start([])
-}
-
-fn grant_until(until: Moment, group: Str, person: Str) {
-  body = json.object().put("reason", "audit").put("until", until).finish()
-  expect admin().put("/groups/{group}/exceptions/{person}", body).status() < 300
-}
-
 // Bo moves to Legal. Returns the end of his handover.
 fn move_bo() -> Moment {
   _ = submit("ann:sales bo:legal")
@@ -111,10 +101,10 @@ test "a group's whole life is recorded, and outlasts it" {
 
     hold = submit("").text_at("groups.0.hold")
     expect supports_in(5) == `[{"kind":"rule","rules":["sales"],"hold":"` + hold + `"}]`
-    _ = admin().post("/groups/crm/holds/{hold}/confirm", "")
+    _ = confirm("crm", hold)
 
     now = Clock.now()
-    for period in [1h, 2h, 2h] { grant_until(now + period, "crm", "cy") }
+    for period in [1h, 2h, 2h] { expect grant_until(now + period, "crm", "cy").status() < 300 }
     wait(90m)
     _ = admin().delete("/groups/crm/exceptions/cy")
     expect admin().delete("/groups/crm").status() == 204
@@ -163,12 +153,12 @@ test "expiries go by time, group and person, with one entry for each membership"
     _ = put_group("ads", "")
     company.set_up()
     until = move_bo()
-    grant_until(until + 1ms, "ads", "al")
+    expect grant_until(until + 1ms, "ads", "al").status() < 300
     for (group, person) in [("crm", "cy"), ("crm", "bo"), ("crm", "al"), ("ads", "di")] {
-      grant_until(until, group, person)
+      expect grant_until(until, group, person).status() < 300
     }
 
-    grant_until(until - 1ms, "crm-2", "bo")
+    expect grant_until(until - 1ms, "crm-2", "bo").status() < 300
     if is_stopped { stop_for(100h) } else { wait(100h) }
     expect history_lines("after=12") == [
       "13 crm-2 bo changed expiry -",
@@ -200,8 +190,8 @@ test "a read or a write records an expiry before the job does, and that's final"
 test "an expiry that falls within a millisecond is read from that moment, with its exact time" {
   with_company(company, () => {
     second = Moment.from_seconds(Clock.now().seconds() + 2)
-    grant_until(second + 700us, "crm", "cy")
-    grant_until(second + 300us, "crm", "di")
+    expect grant_until(second + 700us, "crm", "cy").status() < 300
+    expect grant_until(second + 300us, "crm", "di").status() < 300
 
     // A scene waits whole milliseconds, so this may stop just short.
     wait(second + 700us - Clock.now())
@@ -243,8 +233,8 @@ const older_database = saved_state.Database<OlderState>.new()
 
 // In crm and wiki, Ann has a rule and Bo a handover for 48 hours. Cy has an exception for one.
 fn save_older_data() {
-  seller = json.decode<staff.Job>(`{"department":"sales","location":"oslo","level":1}`)
-  lawyer = json.decode<staff.Job>(`{"department":"legal","location":"oslo","level":1}`)
+  seller = job_in("Sales")
+  lawyer = job_in("Legal")
   for_sellers = json.decode<policy.Policy>(scenes.policy_with(sales_rule))
   var made = State {}, tx = saved_state.fake_tx("admin", Clock.now())
   _ = directory.submit_roster(edit made, edit tx, Map.of_pairs([("ann", seller), ("bo", seller)]))
@@ -344,11 +334,11 @@ test "the first start takes nothing from anyone, and records earlier expiries fi
     }
 
     expect support_of("crm", "di") == supports_in(4) and support_of("crm", "ed") == supports_in(5)
-    expect admin().post("/groups/crm/holds/h/confirm", "").json_at("handed_over") == `["ed"]`
+    expect confirm("crm", "h").json_at("handed_over") == `["ed"]`
 
     // Bo's handover was only set aside.
     hold = put_group("crm", "").text_at("hold")
-    _ = admin().post("/groups/crm/holds/{hold}/confirm", "")
+    _ = confirm("crm", hold)
     expect support_of("crm", "bo") == supports_in(2)
   })
 }

@@ -1,6 +1,6 @@
 // Helpers for the tests that run the real server on a simulated network, disk and clock.
 import json
-import server/scenarios { Reply, TestClient, as_user }
+import server/scenarios { Reply, TestClient, as_user, kill, start, wait }
 import ./history { Entry }
 import ./main
 
@@ -11,6 +11,12 @@ pub const tokens: List<Text> = [
 ]
 
 pub fn with_server(scene: fn()) { scenarios.run(main.main, settings: tokens, scene) }
+
+pub fn stop_for(period: Duration) {
+  kill()
+  wait(period)
+  start([])
+}
 
 pub fn client(name: Str) -> TestClient {
   as_user(name).with_header("authorization", "Bearer {name}-token-0123456789")
@@ -86,9 +92,17 @@ pub fn support_of(group: Str, person: Str) -> Text {
   reader().get("/groups/{group}/members/{person}").json_at("supports")
 }
 
-pub fn grant_for(period: Duration, group: Str, person: Str) -> Reply {
-  body = json.object().put("reason", "audit").put("until", Clock.now() + period).finish()
+pub fn grant_until(until: Moment, group: Str, person: Str) -> Reply {
+  body = json.object().put("reason", "audit").put("until", until).finish()
   admin().put("/groups/{group}/exceptions/{person}", body)
+}
+
+pub fn grant_for(period: Duration, group: Str, person: Str) -> Reply {
+  grant_until(Clock.now() + period, group, person)
+}
+
+pub fn confirm(group: Str, hold: Str, by: TestClient = admin()) -> Reply {
+  by.post("/groups/{group}/holds/{hold}/confirm", "")
 }
 
 pub fn entries(query: Str = "") -> List<Entry> {

@@ -1,15 +1,11 @@
 // Each test breaks a rule in `State.rules` on purpose, so that it's noticed if the rule is
 // weakened.
-import json
 import ./group { Held, Review }
 import ./policy { Percent, Policy, Rule }
+import ./samples { job_in }
 import ./threshold { Who }
 
 const today = Moment.epoch()
-
-fn some_job() -> Job {
-  json.decode<Job>(`{"department":"sales","location":"oslo","level":1}`)
-}
 
 fn for_all_staff(percent: Percent) -> Group {
   policy = Policy { rules: [Rule { name: "all" }], handover_hours: 0, max_removal_percent: percent }
@@ -18,7 +14,7 @@ fn for_all_staff(percent: Percent) -> Group {
 }
 
 fn with_staff(before: Group, people: Str) -> Group {
-  roster = Map.of(people.words().list(), person => (copy person, some_job()))
+  roster = Map.of(people.words().list(), person => (copy person, job_in("Sales")))
   before.reviewed(before.policy, Review { previous: roster, roster, now: today, hold: "hold" })
 }
 
@@ -53,7 +49,7 @@ fn needs_admin(change: fn(edit State)) -> Bool {
 
 test "a reader never changes the roster" {
   role = each(access.reader, access.submitter)
-  job = some_job()
+  job = job_in("Sales")
   expect is_allowed(role, state => state.people.put("ann", job)) == (role == access.submitter)
 }
 
@@ -69,8 +65,8 @@ test "only an administrator removes even one held member" {
 
 test "removals beyond the threshold need confirming" {
   full = with_staff(for_all_staff(50), "ann bo cy di")
-  expect who_may_save(full, with_staff(for_all_staff(50), "ann bo")) == :anyone
-  expect who_may_save(full, with_staff(for_all_staff(50), "ann")) == :nobody
+  expect least_role_to_save(full, with_staff(for_all_staff(50), "ann bo")) == :anyone
+  expect least_role_to_save(full, with_staff(for_all_staff(50), "ann")) == :nobody
 }
 
 // Builds a group that may lose half of its members, whether or not a route could. Each letter is
@@ -95,7 +91,8 @@ fn group_of(letters: Str, percent: Percent = 50) -> Group {
   Group { policy: for_all_staff(percent).policy, standings }
 }
 
-fn who_may_save(was: Group, group: Group?) -> Who {
+// Finds out by running the rules as each role.
+fn least_role_to_save(was: Group, group: Group?) -> Who {
   var before = State {}
   before.put_crm(was)
   var after = copy before
@@ -109,11 +106,11 @@ fn who_may_save(was: Group, group: Group?) -> Who {
   :nobody
 }
 
-fn who_may_change(before: Str, after: Str) -> Who {
-  who_may_save(group_of(before), group_of(after))
+fn least_role_to_change(before: Str, after: Str) -> Who {
+  least_role_to_save(group_of(before), group_of(after))
 }
 
-test who_may_change {
+test least_role_to_change {
   "mmmm", "mm--"   => :anyone
   "mmmm", "m---"   => :nobody
   "mmmm", "mwww"   => :anyone
@@ -139,10 +136,10 @@ test who_may_change {
 }
 
 test "neither a new threshold nor deleting the group gets around the threshold" {
-  expect who_may_save(group_of("mmmm"), group_of("m---", percent: 100)) == :nobody
-  expect who_may_save(group_of("mmmm"), group_of("mm--", percent: 25)) == :nobody
-  expect who_may_save(group_of(each("m", "w", "h")), none) == :nobody
-  expect who_may_save(group_of("x"), none) == :administrator
+  expect least_role_to_save(group_of("mmmm"), group_of("m---", percent: 100)) == :nobody
+  expect least_role_to_save(group_of("mmmm"), group_of("mm--", percent: 25)) == :nobody
+  expect least_role_to_save(group_of(each("m", "w", "h")), none) == :nobody
+  expect least_role_to_save(group_of("x"), none) == :administrator
   expect not is_allowed(access.admin, state => state.policies.remove("crm"))
 }
 

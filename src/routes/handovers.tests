@@ -1,6 +1,7 @@
-import server/scenarios { kill, move_clock, start, wait }
+import server/scenarios { move_clock, wait }
 import /src/scenes {
-  admin, members_of, nightly, put_group, reader, sales_rule, submit, support_of, with_server,
+  admin, confirm, members_of, nightly, put_group, reader, sales_rule, stop_for, submit, support_of,
+  with_server,
 }
 
 with scenarios
@@ -37,9 +38,7 @@ test "any change of job earns a handover, whether or not it has to be confirmed"
     _ = put_group("crm", narrow_rule, percent: percent)
     _ = submit("ann:sales:oslo:1")
     report = submit("ann:{job}")
-    if percent == 0 {
-      _ = admin().post("/groups/crm/holds/{report.text_at("groups.0.hold")}/confirm", "")
-    }
+    if percent == 0 { _ = confirm("crm", report.text_at("groups.0.hold")) }
 
     wait(47h)
     expect support_of("crm", "ann").starts_with(`[{"kind":"handover","rules":["narrow"]`)
@@ -51,9 +50,7 @@ test "any change of job earns a handover, whether or not it has to be confirmed"
 test "a handover ends while the server is down, and setting the clock back doesn't revive it" {
   with_server(() => {
     transfer_ann()
-    kill()
-    wait(49h)
-    start([])
+    stop_for(49h)
     expect members_of("crm") == "bo"
     wait(5m)
     move_clock(-24h)
@@ -110,7 +107,7 @@ test "a handover outlasts a rule's edit that's undone, whether or not it has to 
 fn confirm_any_hold() {
   holds = reader().get("/holds")
   if holds.int_at("holds.size") == 0 { return }
-  _ = admin().post("/groups/crm/holds/{holds.text_at("holds.0.hold")}/confirm", "")
+  _ = confirm("crm", holds.text_at("holds.0.hold"))
 }
 
 test "a group with no handover period drops a transfer at once" {

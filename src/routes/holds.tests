@@ -1,4 +1,4 @@
-import server/scenarios { Reply, wait }
+import server/scenarios { wait }
 import /src/scenes {
   Company, admin, four_sellers, members_of, nightly, put_group, reader, sales_rule, submit,
   support_of, take_off, with_company,
@@ -10,8 +10,6 @@ with scenarios
 const company = Company { people: four_sellers, percent: 25 }
 
 fn hold_by(people: Str) -> Text { submit(people).text_at("groups.0.hold") }
-fn confirm_path(hold: Str) -> Text { "/groups/crm/holds/{hold}/confirm" }
-fn confirm_as_admin(hold: Str) -> Reply { admin().post(confirm_path(hold), "") }
 
 test "a removal exactly at the threshold goes ahead" {
   with_company(company, () => {
@@ -24,12 +22,12 @@ test "larger removals wait for an administrator, while joins go ahead" {
     hold = hold_by("ann:sales bo:sales ed:sales")
     expect support_of("crm", "cy") == `[{"kind":"rule","rules":["sales"],"hold":"` + hold + `"}]`
     expect reader().get("/holds").json_at("holds.0.people") == `["cy","di"]`
-    expect nightly().post(confirm_path(hold), "").status() == 403
+    expect scenes.confirm("crm", hold, by: nightly()).status() == 403
     wait(1000h)
     expect members_of("crm") == "ann bo cy di ed"
-    expect confirm_as_admin(hold).json_at("left") == `["cy","di"]`
+    expect scenes.confirm("crm", hold).json_at("left") == `["cy","di"]`
     expect members_of("crm") == "ann bo ed"
-    expect confirm_as_admin(hold).status() == 404
+    expect scenes.confirm("crm", hold).status() == 404
   })
 }
 
@@ -48,7 +46,7 @@ test "a corrected roster takes people out of a hold, and the rest still wait" {
     report = submit("ann:sales bo:sales cy:sales")
     expect report.json_at("groups.0.restored") == `["ann","bo","cy"]`
     expect members_of("crm") == "ann bo cy di"
-    expect confirm_as_admin(hold).json_at("left") == `["di"]`
+    expect scenes.confirm("crm", hold).json_at("left") == `["di"]`
   })
 }
 
@@ -56,8 +54,8 @@ test "a later removal adds to those that wait, but isn't confirmed with them" {
   with_company(company, () => {
     first = hold_by("ann:sales bo:sales")
     second = hold_by("ann:sales")
-    expect confirm_as_admin(first).json_at("left") == `["cy","di"]`
-    expect confirm_as_admin(second).json_at("left") == `["bo"]`
+    expect scenes.confirm("crm", first).json_at("left") == `["cy","di"]`
+    expect scenes.confirm("crm", second).json_at("left") == `["bo"]`
   })
 }
 
@@ -66,7 +64,7 @@ test "a hold that was undone can't confirm a later one" {
     stale = hold_by("")
     _ = submit(four_sellers)
     _ = submit("")
-    expect confirm_as_admin(stale).status() == 404
+    expect scenes.confirm("crm", stale).status() == 404
     expect members_of("crm") == "ann bo cy di"
   })
 }
@@ -76,7 +74,7 @@ test "an edit's hold that was undone can't confirm a later edit's" {
     stale = put_group("crm", "", percent: 25).text_at("hold")
     _ = put_group("crm", sales_rule, percent: 25)
     _ = put_group("crm", "", percent: 25)
-    expect confirm_as_admin(stale).status() == 404
+    expect scenes.confirm("crm", stale).status() == 404
     expect members_of("crm") == "ann bo cy di"
   })
 }
@@ -86,7 +84,7 @@ test "a mass transfer doesn't empty the group when its handovers would have ende
     hold = hold_by("ann:sails bo:sails cy:sails di:sails")
     wait(49h)
     expect members_of("crm") == "ann bo cy di"
-    expect confirm_as_admin(hold).int_at("left.size") == 4
+    expect scenes.confirm("crm", hold).int_at("left.size") == 4
   })
 }
 
@@ -95,7 +93,7 @@ test "a confirmed transfer gets the rest of its handover, even if a roster had m
     hold = hold_by("ann:sales")
     _ = submit("ann:sales bo:legal")
     wait(24h)
-    changes = confirm_as_admin(hold)
+    changes = scenes.confirm("crm", hold)
     expect changes.json_at("handed_over") == `["bo"]` and changes.json_at("left") == `["cy","di"]`
     wait(23h)
     expect members_of("crm") == "ann bo"
@@ -122,7 +120,7 @@ test "a rule's edit is held too, even if it raises the threshold" {
     hold = put_group("crm", "", percent: 100).text_at("hold")
     _ = submit(four_sellers)
     expect members_of("crm") == "ann bo cy di"
-    expect confirm_as_admin(hold).int_at("left.size") == 4
+    expect scenes.confirm("crm", hold).int_at("left.size") == 4
   })
 }
 
@@ -130,7 +128,7 @@ test "a rule's edit earns no handover, even for someone who changes jobs while i
   with_company(company, () => {
     hold = put_group("crm", "", percent: 25).text_at("hold")
     _ = submit("ann:sales:oslo:2 bo:legal cy:sales di:sales")
-    expect confirm_as_admin(hold).json_at("left") == `["ann","bo","cy","di"]`
+    expect scenes.confirm("crm", hold).json_at("left") == `["ann","bo","cy","di"]`
   })
 }
 
@@ -145,7 +143,7 @@ test "a departure is held only in a group whose threshold it's over, whoever cal
     expect take_off("di").status() == 404
 
     hold = report.text_at("groups.1.hold")
-    expect admin().post("/groups/vault/holds/{hold}/confirm", "").json_at("left") == `["di"]`
+    expect scenes.confirm("vault", hold).json_at("left") == `["di"]`
     expect reader().get("/people/di").status() == 404
   })
 }
@@ -157,9 +155,9 @@ test "a departure neither carries out a held removal nor joins its hold" {
     second = take_off("bo").text_at("groups.0.hold")
     expect members_of("crm") == "ann bo cy di"
 
-    changes = confirm_as_admin(first)
+    changes = scenes.confirm("crm", first)
     expect changes.json_at("handed_over") == `["cy"]` and changes.json_at("left") == `["di"]`
-    expect confirm_as_admin(second).json_at("left") == `["bo"]`
+    expect scenes.confirm("crm", second).json_at("left") == `["bo"]`
   })
 }
 
@@ -168,7 +166,7 @@ test "a held departure earns no handover, even if they're hired into another job
     _ = take_off("di")
     hold = take_off("cy").text_at("groups.0.hold")
     expect submit("ann:sales bo:sales cy:legal").int_at("hired") == 1
-    expect confirm_as_admin(hold).json_at("left") == `["cy"]`
+    expect scenes.confirm("crm", hold).json_at("left") == `["cy"]`
   })
 }
 
@@ -179,11 +177,13 @@ test "a hold is confirmed for those who are still in it, whichever way the other
     expect admin().delete("/groups/crm/handovers/ann").status() == 204
     _ = submit("bo:sales")
     later = hold_by("")
-    expect confirm_as_admin(hold).json_at("left") == `["cy","di"]`
-    expect confirm_as_admin(later).json_at("left") == `["bo"]`
+    expect scenes.confirm("crm", hold).json_at("left") == `["cy","di"]`
+    expect scenes.confirm("crm", later).json_at("left") == `["bo"]`
   })
 }
 
 test "an id that no hold could have is 404" {
-  with_company(company, () => { expect confirm_as_admin("x".repeat(4_000)).status() == 404 })
+  with_company(company, () => {
+    expect scenes.confirm("crm", "x".repeat(4_000)).status() == 404
+  })
 }
