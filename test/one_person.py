@@ -15,16 +15,16 @@ GRANT = {"reason": "Audit", "until": "2100-01-01T00:00:00Z"}
 
 def set_up(server, count):
     """Makes a quarter each of members who are matched, in a handover, held, or both of those."""
-    def staff(levels):
+    def roster(levels):
         return [person(f"{kind}{n}", level=level) for kind, level in levels for n in range(count // 4)]
 
     for group in "all", "lax":
         server.define(group, [{"name": "all", "min_level": 1}], percent=100)
-    server.submit(staff([("matched", 1), ("moved", 1), ("held", 1), ("both", 1)]))
-    server.submit(staff([("matched", 1), ("moved", 0), ("held", 1), ("both", 0)]))
+    server.submit(roster([("matched", 1), ("moved", 1), ("held", 1), ("both", 1)]))
+    server.submit(roster([("matched", 1), ("moved", 0), ("held", 1), ("both", 0)]))
     policy = server.call("GET", "/groups/all")
     server.call("PUT", "/groups/all", {**policy, "max_removal_percent": 0})
-    server.submit(staff([("matched", 1), ("moved", 0)]))
+    server.submit(roster([("matched", 1), ("moved", 0)]))
 
 
 def take_off(server, n):

@@ -10,6 +10,7 @@ import time
 from concurrent.futures import ThreadPoolExecutor
 
 PEOPLE = 100_000  # the most that a roster may have
+DEPARTMENTS, LOCATIONS = 200, 50  # in `staff`
 TOKEN = "admin-token-0123456789"
 
 
@@ -94,16 +95,20 @@ def at_once(count, call, items):
 
 
 @contextlib.contextmanager
-def promptly(what):
+def promptly(what, seconds=30):
     began = time.monotonic()
     yield
     took = time.monotonic() - began
     print(f"{what}: {took:.1f} s", flush=True)
-    assert took < 30, (what, took)
+    assert took < seconds, (what, took)
 
 
 def staff(count, id_size, label_size):
+    """Returns people who are spread evenly over every pair of a department and a location."""
+    def label(n):
+        return f"{n:0{label_size}}"
+
     return [
-        person(f"{n:0{id_size}}", f"{n % 200:0{label_size}}", f"{n % 50:0{label_size}}")
+        person(f"{n:0{id_size}}", label(n % DEPARTMENTS), label(n // DEPARTMENTS % LOCATIONS))
         for n in range(count)
     ]

@@ -1,5 +1,5 @@
 #!/usr/bin/env python3
-"""Checks that the largest roster isn't refused because a group's members meet many rules."""
+"""Holds and confirms the removal of 100,000 people, who each meet several rules with long names."""
 from service import PEOPLE, Server, staff
 
 server = Server()

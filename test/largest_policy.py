@@ -1,5 +1,5 @@
 #!/usr/bin/env python3
-"""Checks that no shape of policy gets a roster refused for its size.
+"""Checks that no policy, up to the largest, gets a roster refused for its size.
 
 Whatever the sizes of a policy's rules, up to the 64 KiB that a request allows, the members' supports
 may come to more than the store's 64 MiB for a row, in each state that they can be in.
