@@ -33,6 +33,27 @@ test "a rule that looks like a slip is refused" {
   })
 }
 
+test "a policy needs all three fields, a handover of up to a year and a threshold of up to 100" {
+  with_server(() => {
+    expect put_group("crm", sales_rule, handover_hours: 8760, percent: 100).status() == 201
+    for (policy, field) in [
+      (policy_with(sales_rule, handover_hours: 8761), "handover_hours"),
+      (policy_with(sales_rule, handover_hours: -1), "handover_hours"),
+      (policy_with(sales_rule, percent: 101), "max_removal_percent"),
+      (policy_with(sales_rule, percent: -1), "max_removal_percent"),
+      (`{"handover_hours":1,"max_removal_percent":1}`, "rules"),
+      (`{"rules":[],"max_removal_percent":1}`, "handover_hours"),
+      (`{"rules":[],"handover_hours":1}`, "max_removal_percent"),
+    ] {
+      reply = admin().put("/groups/crm", policy)
+      expect reply.status() == 400 and reply.text_at("field") == field
+    }
+
+    expect reader().get("/groups/crm").body.trim()
+      == policy_with(`{"name":"sales","departments":["sales"]}`, handover_hours: 8760, percent: 100)
+  })
+}
+
 test "only an administrator changes a group" {
   with_server(() => {
     _ = put_group("crm", sales_rule)

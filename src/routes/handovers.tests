@@ -1,7 +1,7 @@
 import server/scenarios { move_clock, wait }
 import /src/scenes {
-  admin, confirm, members_of, nightly, put_group, reader, sales_rule, stop_for, submit, support_of,
-  with_server,
+  Company, admin, confirm, members_of, nightly, put_group, reader, sales_rule, stop_for, submit,
+  support_of, with_company, with_server,
 }
 
 with scenarios
@@ -101,6 +101,20 @@ test "a handover outlasts a rule's edit that's undone, whether or not it has to 
     expect support_of("crm", "ann").starts_with(`[{"kind":"handover","rules":["sales"]`)
     wait(1h)
     expect members_of("crm") == ""
+  })
+}
+
+test "a handover that's set aside can't be ended, and returns as it was after a restart" {
+  with_company(Company { people: "ann:sales bo:sales", handover_hours: 72 }, () => {
+    _ = submit("ann:sales bo:legal")
+    handover = support_of("crm", "bo")
+    expect put_group("crm", `{"name":"all"}`, handover_hours: 72).json_at("restored") == `["bo"]`
+    expect admin().delete("/groups/crm/handovers/bo").status() == 404
+
+    stop_for(1m)
+    expect put_group("crm", sales_rule, handover_hours: 72).json_at("handed_over") == `["bo"]`
+    expect support_of("crm", "bo") == handover
+    expect admin().delete("/groups/crm/handovers/bo").status() == 204
   })
 }
 

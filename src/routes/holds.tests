@@ -1,7 +1,7 @@
 import server/scenarios { wait }
 import /src/scenes {
-  Company, admin, four_sellers, members_of, nightly, put_group, reader, sales_rule, submit,
-  support_of, take_off, with_company,
+  Company, admin, entries, four_sellers, grant_for, history_lines, members_of, nightly, put_group,
+  reader, sales_rule, submit, support_of, take_off, with_company,
 }
 
 with scenarios
@@ -179,6 +179,55 @@ test "a hold is confirmed for those who are still in it, whichever way the other
     later = hold_by("")
     expect scenes.confirm("crm", hold).json_at("left") == `["cy","di"]`
     expect scenes.confirm("crm", later).json_at("left") == `["bo"]`
+  })
+}
+
+test "someone with an exception is held too, and confirming that leaves them the exception" {
+  with_company(Company { people: "ann:sales bo:sales", handover_hours: 72, percent: 0 }, () => {
+    _ = grant_for(24h, "crm", "bo")
+    report = take_off("bo")
+    expect report.json_at("groups.0.held") == `["bo"]`
+
+    reply = scenes.confirm("crm", report.text_at("groups.0.hold"))
+    expect reply.status() == 200
+    expect reply.body.trim()
+      == `{"group":"crm","joined":[],"left":[],"handed_over":[],"restored":[],"held":[]}`
+    expect members_of("crm") == "ann bo"
+    expect history_lines("after=4") == ["5 crm bo changed confirm admin"]
+    expect entries()[4].supports is [:exception(_)]
+  })
+}
+
+test "a held handover that has run out is no longer a hold, and counts for nothing" {
+  stayers = "{four_sellers} fi:sales"
+  with_company(Company { people: "{stayers} ed:sales", handover_hours: 1, percent: 25 }, () => {
+    expect submit("{stayers} ed:legal").json_at("groups.0.handed_over") == `["ed"]`
+    _ = put_group("crm", sales_rule, handover_hours: 1, percent: 0)
+    report = take_off("ed")
+    expect report.json_at("groups.0.held") == `["ed"]`
+    _ = put_group("crm", sales_rule, handover_hours: 1, percent: 25)
+
+    wait(1h)
+    expect reader().get("/holds").json_at("holds") == "[]"
+    expect scenes.confirm("crm", report.text_at("groups.0.hold")).status() == 404
+    expect take_off("fi").json_at("groups.0.left") == `["fi"]`
+  })
+}
+
+test "holds are listed by group and then id, and each is confirmed in one group" {
+  groups: List<(Text, Text)> = [("wiki", sales_rule), ("crm", sales_rule)]
+  people = "di:sales cy:sales bo:sales ann:sales"
+  with_company(Company { groups, people, handover_hours: 72, percent: 0 }, () => {
+    first = hold_by("bo:sales ann:sales")
+    second = take_off("ann").text_at("groups.0.hold")
+    in_each: List<(Text, List<Text>)> = [(first, ["cy", "di"]), (second, ["ann"])]
+    holds = ["crm", "wiki"].flat_map(group => {
+      in_each.sorted().map(((hold, held)) => HoldView { group, hold, people: held })
+    })
+
+    expect json.decode<Holds>(reader().get("/holds").body) == (Holds { holds })
+    expect scenes.confirm("crm", first).status() == 200
+    expect members_of("crm") == "ann bo" and members_of("wiki") == "ann bo cy di"
   })
 }
 

@@ -66,6 +66,25 @@ test "Turkish names are the same in capitals, and other accents still count" {
   })
 }
 
+test "an id may have 100 letters, and a location 200 once its case is folded" {
+  with_company(Company { groups: [("crm", `{"name":"street","locations":["Straße"]}`)] }, () => {
+    expect reader().get("/groups/crm").json_at("rules.0.locations") == `["strasse"]`
+    id = "a".repeat(100)
+    report = submit("{id}:sales:STRASSE bo:sales:{"ß".repeat(100)}")
+    expect report.status() == 200 and report.json_at("groups.0.joined") == json.encode([id])
+
+    for (people, field) in [
+      ("{id}a:sales:STRASSE", "people[0].id"),
+      ("bo:sales:{"ß".repeat(101)}", "people[0].location"),
+    ] {
+      reply = submit(people)
+      expect reply.status() == 400 and reply.text_at("field") == field
+    }
+
+    expect members_of("crm") == id
+  })
+}
+
 test "a roster with one bad entry is refused whole" {
   with_server(() => {
     expect submit("ann:sales bo:sales ann:legal").text_at("field") == "people[2].id"
