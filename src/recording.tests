@@ -1,26 +1,16 @@
 import json
-import settings
-import server/scenarios { move_clock, set_disk_fault, start, wait }
-import server/store
-import ./main
+import server/scenarios { move_clock, set_disk_fault, wait }
 import ./membership { Exception }
-import ./older
-import ./policy
-import ./samples { job_in }
-import ./staff
 import ./scenes {
   Company, admin, confirm, entries, grant_for, grant_until, history_lines, list_at, members_at,
-  put_group, reader, sales_rule, stop_for, submit, support_of, with_company, with_server,
+  put_group, reader, sales_rule, stop_for, submit, support_of, supports_in, with_company,
+  with_server,
 }
 import ./group
 
 with scenarios
 
 const company = Company { people: "bo:sales ann:sales", handover_hours: 72, percent: 50 }
-
-fn supports_in(seq: Int) -> Text {
-  reader().get("/history?after={seq - 1}").json_at("entries.0.supports")
-}
 
 test "a roster's entries share a time, and one that's repeated or refused adds none" {
   with_company(company, () => {
@@ -213,146 +203,6 @@ test "the history isn't shown without an expiry that can't be saved" {
     set_disk_fault(:ok)
     stop_for(1m)
     expect history_lines("after=3") == ["4 crm cy left expiry -"]
-  })
-}
-
-// The tables as they were before there was a history.
-type OlderState {
-  people: store.Table<Text, staff.Job> = store.Table(),
-  groups: store.Table<Text, group.Group> = store.Table(),
-  exceptions: store.Table<(Text, Text), Exception> = store.Table(),
-}
-
-OlderState is store.Tables
-
-OlderState is saved_state.Stored {
-  fn rules(_before: OlderState, _after: OlderState, edit _tx: saved_state.Tx) {}
-}
-
-const older_database = saved_state.Database<OlderState>.new()
-
-// In crm and wiki, Ann has a rule and Bo a handover for 48 hours. Cy has an exception for one.
-fn save_older_data() {
-  seller = job_in("Sales")
-  lawyer = job_in("Legal")
-  for_sellers = json.decode<policy.Policy>(scenes.policy_with(sales_rule))
-  var made = State {}, tx = saved_state.fake_tx("admin", Clock.now())
-  _ = directory.submit_roster(edit made, edit tx, Map.of_pairs([("ann", seller), ("bo", seller)]))
-  for name in ["crm", "wiki"] {
-    _ = directory.define_group(edit made, edit tx, name, for_sellers)
-  }
-
-  _ = directory.submit_roster(edit made, edit tx, Map.of_pairs([("ann", seller), ("bo", lawyer)]))
-  (people, groups) =
-    (made.people.all().to_list(), made.policies.all().keys().map(name => (name, made.group(name))))
-  exception = Exception { reason: "audit", granted_by: "admin", until: tx.now + 1h }
-
-  with saved_state.Store = older_database.open() {
-    older_database.change(rules.no_caller(), (older, _) => {
-      for (id, job) in people { older.people.put(id, job) }
-      for (name, row) in groups { older.groups.put(name, row else panic("it was defined")) }
-      older.exceptions.put(("crm", "cy"), exception)
-    })
-  }
-}
-
-fn either_release() -> u8 {
-  if not settings.has("OLDER") { return main.main() }
-  save_older_data() catch _ { return 1 }
-  0
-}
-
-test "whatever fails, the first start on older data records its members once" {
-  set_time_limit(120s)
-  scenarios.run(either_release, autostart: false, settings: scenes.tokens, () => {
-    expect scenarios.run_command("OLDER=1").exit_code == 0
-    wait(2h)
-    simulate(() => start([]))
-    stop_for(1h)
-    stop_for(1h)
-
-    expect history_lines() == [
-      "1 crm ann joined opening -",
-      "2 crm bo joined opening -",
-      "3 wiki ann joined opening -",
-      "4 wiki bo joined opening -",
-    ]
-    at = entries()[0].at
-    expect entries().all(it => it.at == at)
-    expect supports_in(2) == support_of("crm", "bo")
-    expect members_at("crm", at) == "ann bo"
-    refusal = list_at("crm", at - 1s)
-    expect refusal.status() == 400 and refusal.text_at("error") == "before_history"
-
-    stop_for(48h)
-    expect history_lines("after=4") == ["5 crm bo left expiry -", "6 wiki bo left expiry -"]
-  })
-}
-
-fn with_older_data(people: Str, has_history: Bool, scene: fn()) {
-  scenarios.run(older.either_release, autostart: false, settings: scenes.tokens, () => {
-    flag = if has_history { "" } else { "NO_HISTORY=1" }
-    expect scenarios.run_command("OLDER='{people}' {flag}").exit_code == 0
-    wait(2h)
-    scene()
-  })
-}
-
-test "whatever fails, the first start admits someone whose label differed by a dot, once" {
-  set_time_limit(120s)
-  with_older_data("ann:İzmir:rule bo:izmir:-", has_history: true, () => {
-    saved_by = Clock.now() - 2h
-    simulate(() => start([]))
-    stop_for(1h)
-    expect scenes.members_of("crm") == "ann bo"
-    expect submit("ann:sales:İzmir bo:sales:izmir").body.trim()
-      == `{"people":2,"hired":0,"transferred":0,"departed":0,"groups":[]}`
-    stop_for(1h)
-
-    expect history_lines() == ["1 crm ann joined roster nightly", "2 crm bo joined opening -"]
-    expect entries()[0].at <= saved_by
-    expect members_at("crm", entries()[0].at) == "ann"
-    expect members_at("crm", entries()[0].at - 1s) == ""
-  })
-}
-
-// Al, Bo and Cy were taken for transfers, and Al's handover ran out before the start.
-const mistaken = "al:İZMİR:1 bo:İZMİR:48 cy:İZMİR:held di:Oslo:48 ed:Oslo:held fi:Oslo:1"
-
-test "the first start takes nothing from anyone, and records earlier expiries first" {
-  with_older_data(mistaken, has_history: true, () => {
-    start([])
-    expect history_lines("after=6") == [
-      "7 crm al left expiry -",
-      "8 crm fi left expiry -",
-      "9 crm al joined opening -",
-      "10 crm bo changed opening -",
-      "11 crm cy changed opening -",
-    ]
-    for person in ["al", "bo", "cy"] {
-      expect support_of("crm", person) == `[{"kind":"rule","rules":["office"]}]`
-    }
-
-    expect support_of("crm", "di") == supports_in(4) and support_of("crm", "ed") == supports_in(5)
-    expect confirm("crm", "h").json_at("handed_over") == `["ed"]`
-
-    // Bo's handover was only set aside.
-    hold = put_group("crm", "").text_at("hold")
-    _ = confirm("crm", hold)
-    expect support_of("crm", "bo") == supports_in(2)
-  })
-}
-
-test "data from before the history gets one entry for each member, including the new ones" {
-  with_older_data(mistaken, has_history: false, () => {
-    start([])
-    expect entries().map(it => it.person) == ["al", "bo", "cy", "di", "ed"]
-    for entry in entries() {
-      expect entry.change is :joined and entry.cause is :opening and entry.at == entries()[0].at
-      expect json.encode(entry.supports) == support_of("crm", entry.person)
-    }
-
-    expect support_of("crm", "bo") == `[{"kind":"rule","rules":["office"]}]`
   })
 }
 

@@ -116,6 +116,11 @@ pub fn history_lines(query: Str = "") -> List<Text> {
   })
 }
 
+// Returns one entry's supports, as JSON.
+pub fn supports_in(seq: Int) -> Text {
+  reader().get("/history?after={seq - 1}").json_at("entries.0.supports")
+}
+
 pub fn list_at(group: Str, at: Moment) -> Reply {
   reader().get("/groups/{group}/members?at={json.encode(at).trim_chars("\"")}")
 }
