@@ -28,7 +28,7 @@ pub data RosterReport is Json {
   groups: List<Changes>,  // only those that had any
 }
 
-fn saved_roster(state: State) -> Roster {
+pub fn saved_roster(state: State) -> Roster {
   claim has_roster(state, result)
 
   state.people.all().to_map()
@@ -170,21 +170,9 @@ fn take_out_of(edit state: State, name: Str, person: Str, hold: Str, now: Moment
   changes
 }
 
-// Admits those whom an older release left out, because it read their labels differently. Both
-// rosters are the saved one, so nobody is a transfer.
-pub fn review_older_data(edit state: State, edit tx: Tx) {
-  claim all_agree(state)
-  claim state.keeps_rules(old state, tx.now)
-
-  roster = saved_roster(state)
-  review = Review { previous: roster, roster, now: tx.now, hold: tx.new_id() }
-  _ = review_groups(edit state, review)
-  state.is_reviewed = true
-}
-
-fn review_groups(edit state: State, review: Review) -> List<Changes> {
+pub fn review_groups(edit state: State, review: Review) -> List<Changes> {
   // Each saved group is what `Group.reviewed` makes of it.
-  claim every name: Text { is_reviewed(old state, state, name, review) }
+  claim every name: Text { has_saved_review(old state, state, name, review) }
   claim holds_first(old state, state, review.now)
   claim every name: Text { agrees(old state, state, name, review.roster) }
   claim if (old state).standings.is_in_step() { state.standings.is_in_step() }
@@ -199,7 +187,7 @@ fn review_groups(edit state: State, review: Review) -> List<Changes> {
     }
 
     invariant every each: Text {
-      if names[..done].has(each) { is_reviewed(before, state, each, review) }
+      if names[..done].has(each) { has_saved_review(before, state, each, review) }
     }
 
     invariant every each: Text {
@@ -483,7 +471,7 @@ spec fn is_confirmation(
   }
 }
 
-spec fn all_agree(state: State) -> Bool {
+pub spec fn all_agree(state: State) -> Bool {
   every key: (Text, Text) {
     if state.policies.row(key.0) is some(policy) {
       group.reflects(state.standings.row(key), policy, state.people.row(key.1))
@@ -491,7 +479,7 @@ spec fn all_agree(state: State) -> Bool {
   }
 }
 
-spec fn is_reviewed(before: State, after: State, name: Text, review: Review) -> Bool {
+spec fn has_saved_review(before: State, after: State, name: Text, review: Review) -> Bool {
   before.policies.row(name) is none
     or (next_group(before, name, review) is some(group) and after.has_group(name, group))
 }

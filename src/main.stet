@@ -43,7 +43,7 @@ pub fn main() {
   // Check the settings first, since opening the data may upgrade it, and that can't be undone.
   http_config.validate(host)
   with saved_state.Store = saved_state_disk.open(database, store_options) {
-    recording.open()
+    recording.upgrade_older_data()
     cores.each(config.core_count(port), _ => {
       http.serve(
         host,

@@ -5,9 +5,12 @@ import server/http { Request, Response }
 import server/rules
 import server/saved_state { Tx }
 import ./directory
+import ./group { Review }
 import ./history { Cause, Effect, Event }
 import ./membership
 import ./state { Expiry, State, database }
+
+part upgrade
 
 // Makes a route's change as `database.write` does, after any expiries that came before it.
 pub inline fn write(
@@ -53,6 +56,12 @@ pub fn expire(edit state: State, now: Moment, last: Expiry? = none, enough: Int?
     expiry = state.first_expiry(now) else return
     if last is some(wanted) and wanted < expiry { return }
     if enough is some(count) and state.history.last_seq - first_seq >= count { return }
+
+    // What ran out before the history began gets no entry.
+    if not state.history.is_open {
+      state.clear(expiry, now)
+      continue
+    }
 
     // Comparing the tables would go through all of this change's edits again for each expiry.
     Expiry { at, group: name } = expiry
@@ -100,64 +109,4 @@ fn record_since(edit state: State, before: State, event: Event) {
   }
 
   state.history.record(event, in_order)
-}
-
-// Brings an older release's data up to date, once. That takes several changes, so call this before
-// serving any request. If it's interrupted, the next call goes on from there.
-pub fn open() {
-  for name in database.state().older_groups.all().keys() {
-    database.change(rules.no_caller(), (state, _) => state.move_older_group(name))
-  }
-
-  if not database.state().history.is_open { open_history() }
-  if database.state().is_reviewed { return }
-  catch_up()
-  database.change(rules.no_caller(), (state, tx) => {
-    expire(edit state, tx.now)
-    before = copy state
-    directory.review_older_data(edit state, edit tx)
-    record_since(edit state, before, Event { at: tx.now, cause: :opening })
-  })
-}
-
-// Records the members of data that's older than the history. Each group has its own change, since
-// all of them together may not fit in one.
-fn open_history() {
-  names = database.change(rules.no_caller(), (state, tx) => begin_opening(edit state, edit tx))
-  for name in names {
-    database.change(rules.no_caller(), (state, _) => open_group(edit state, name))
-  }
-
-  database.change(rules.no_caller(), (state, _) => state.history.finish_opening())
-}
-
-// Returns the groups that are still to be recorded.
-fn begin_opening(edit state: State, edit tx: Tx) -> List<Text> {
-  if state.policies.size() + state.people.size() + state.exceptions.size() == 0 { return [] }
-  if state.history.opened_at is none {
-    // What ran out before the history began gets no entry, and each member gets only one.
-    clear_unrecorded(edit state, tx.now)
-    directory.review_older_data(edit state, edit tx)
-    state.history.begin_opening(tx.now)
-  }
-
-  state.policies.all().keys().filter(name => not state.history.has_group(name))
-}
-
-fn clear_unrecorded(edit state: State, now: Moment) {
-  claim state.lost_only_expired(old state, now)
-  claim if (old state).is_settled() { state.is_settled() }
-  claim if (old state).standings.is_in_step() { state.standings.is_in_step() }
-
-  loop {
-    expiry = state.first_expiry(now) else return
-    state.clear(expiry, now)
-  }
-}
-
-fn open_group(edit state: State, name: Str) {
-  at = state.history.opened_at else panic("the opening has begun")
-  effects = state.people_in(name)
-    .filter_map(person => history.effect_on(person, [], state.supports_of(name, person, at)))
-  state.history.record(Event { at, cause: :opening }, [(name, effects)])
 }

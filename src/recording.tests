@@ -216,6 +216,7 @@ test "many expiries are recorded in time and in order, however they're spread" {
   began = Moment.epoch() + 1h
   due = List.filled_by(12_000, n => (began + gap * n, "g{n % groups}", "p{n}"))
   var state = State {}
+  state.history.finish_opening()
   staying = Map.of_pairs(List.filled_by(others, n => {
     ("other{n}", group.Standing { rules: ["all"], status: :matched })
   }))

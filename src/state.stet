@@ -18,9 +18,8 @@ pub type State {
   pub exceptions: store.Table<(Text, Text), Exception, store.InMemory, ExceptionIndexes> =
     store.Table(),
   pub history: History = History.new(),
-  // Older releases saved each group in one row. The first start empties this.
+  // These two say what's left for src/upgrade.stet to do.
   pub older_groups: store.Table<Text, Group> = store.Table(),
-  // Whether the groups have been reviewed since an older release saved them. It told i from ı.
   pub is_reviewed: Bool = false,
 }
 
@@ -109,17 +108,6 @@ pub fn State.clear(edit self, expiry: Expiry, now: Moment) {
   }
 
   _ = @standings.save(name, ended, Map())
-}
-
-// Moves a group that an older release saved into today's tables, as it is.
-pub fn State.move_older_group(edit self, name: Str) {
-  claim every now: Moment { @keeps_rules(old self, now) }
-
-  group = @older_groups.get(name) else return
-  @older_groups.remove(name)
-  @policies.insert(name, group.policy)
-  _ = @standings.save(name, @standings.of_group(name), group.standings)
-  @is_reviewed = false
 }
 
 // Whether this is the group that's saved under that name.
