@@ -8,6 +8,7 @@ import server/http
 import server/saved_state
 import server/saved_state_disk
 import ./access
+import ./expiries
 import ./recording
 import ./routes/exceptions
 import ./routes/groups
@@ -26,6 +27,7 @@ fn add_routes(edit router: http.Router<Text>) {
   holds.add_routes(edit router)
   exceptions.add_routes(edit router)
   history.add_routes(edit router)
+  expiries.add_jobs(edit router)
   router.health("/healthz", () => true)
 }
 

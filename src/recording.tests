@@ -1,12 +1,10 @@
 import json
 import server/scenarios { move_clock, set_disk_fault, wait }
-import ./membership { Exception }
 import ./scenes {
   Company, admin, confirm, entries, grant_for, grant_until, history_lines, list_at, members_at,
   put_group, reader, sales_rule, stop_for, submit, support_of, supports_in, with_company,
   with_server,
 }
-import ./group
 
 with scenarios
 
@@ -204,37 +202,6 @@ test "the history isn't shown without an expiry that can't be saved" {
     stop_for(1m)
     expect history_lines("after=3") == ["4 crm cy left expiry -"]
   })
-}
-
-// Work that grows with the expiries already cleared, or with their groups, runs out of time here.
-test "many expiries are recorded in time and in order, however they're spread" {
-  set_time_limit(60s)
-  (groups, others) = each((1, 50_000), (100, 500), (12_000, 0))
-  gap = each(0us, 100us)
-  is_handover = each(false, true)
-
-  began = Moment.epoch() + 1h
-  due = List.filled_by(12_000, n => (began + gap * n, "g{n % groups}", "p{n}"))
-  var state = State {}
-  state.history.finish_opening()
-  staying = Map.of_pairs(List.filled_by(others, n => {
-    ("other{n}", group.Standing { rules: ["all"], status: :matched })
-  }))
-
-  for n in 0..groups { _ = state.standings.save("g{n}", Map(), staying) }
-
-  for (until, name, person) in due {
-    if is_handover {
-      state.standings.set(name, person, group.Standing { rules: ["all"], status: :handover(until) })
-    } else {
-      state.exceptions.put((name, person), Exception { reason: "audit", granted_by: "ada", until })
-    }
-  }
-
-  expire(edit state, began + 1h)
-  recorded = state.history.page(0, due.size + 1, none, none)
-  expect recorded.all(it => it.change is :left and it.cause is :expiry)
-  expect recorded.map(it => (it.at, copy it.group, copy it.person)) == due.sorted()
 }
 
 test "handovers that began one by one all end during a stop, before the next call" {

@@ -48,8 +48,14 @@ pub fn State.has_exception(self, group: Str, person: Str, now: Moment) -> Bool {
 // Returns those who have a standing or an exception in a group, even one that has run out, in
 // order.
 pub fn State.people_in(self, name: Str) -> List<Text> {
-  var people = @standings.rows.all().under(name).map(row => row.key().1)
-  people += @exceptions.all().under(name).map(row => row.key().1)
+  merged(
+    @standings.rows.all().under(name).map(row => row.key().1),
+    @exceptions.all().under(name).map(row => row.key().1),
+  )
+}
+
+fn merged(take people: List<Text>, take others: List<Text>) -> List<Text> {
+  people += others
   people.sort()
   people.dedup()
   people
@@ -83,31 +89,10 @@ pub fn State.first_expiry(self, now: Moment) -> Expiry? {
 // Returns those whose handover or exception this ends, in order.
 pub fn State.people_due(self, expiry: Expiry) -> List<Text> {
   Expiry { at, group: name } = expiry
-  var keys = @standings.rows.all_with_key(it => it.expiry.index, at).under(name).keys()
-  keys += @exceptions.all_with_key(it => it.expiry.index, at).under(name).keys()
-  var people = keys.map(key => key.1).sorted()
-  people.dedup()
-  people
-}
-
-pub fn State.clear(edit self, expiry: Expiry, now: Moment) {
-  require expiry.at <= now
-  claim @lost_only_expired(old self, now)
-  claim if (old self).is_settled() { @is_settled() }
-  claim if (old self).standings.is_in_step() { @standings.is_in_step() }
-
-  Expiry { at, group: name } = expiry
-  var ended = Map<Text, Standing>()
-  for person in @people_due(expiry) {
-    invariant every each, it in ended { @standings.row((name, each)) == it and it.ends_at() == at }
-
-    if @exceptions.get((name, person))?.until == at { @exceptions.remove((name, person)) }
-    if @standings.get(name, person) is some(standing) and standing.ends_at() == at {
-      ended[person] = standing
-    }
-  }
-
-  _ = @standings.save(name, ended, Map())
+  merged(
+    @standings.rows.all_with_key(it => it.expiry.index, at).under(name).map(row => row.key().1),
+    @exceptions.all_with_key(it => it.expiry.index, at).under(name).map(row => row.key().1),
+  )
 }
 
 // Whether this is the group that's saved under that name.
@@ -119,12 +104,6 @@ pub spec fn State.has_group(self, name: Text, group: Group) -> Bool {
 
 pub spec fn State.live_standing(self, key: (Text, Text), now: Moment) -> Standing? {
   if @standings.row(key) is some(standing) and standing.is_live(now) { standing } else { none }
-}
-
-// Whether the groups are those that `earlier` had, but for handovers that have run out.
-pub spec fn State.lost_only_expired(self, earlier: State, now: Moment) -> Bool {
-  identical(@policies, earlier.policies)
-    and every key: (Text, Text) { @live_standing(key, now) == earlier.live_standing(key, now) }
 }
 
 // Whether every group is in today's tables, and agrees with the saved roster.

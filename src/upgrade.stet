@@ -61,7 +61,7 @@ fn review_older_data(edit state: State, edit tx: Tx) {
   claim directory.all_agree(state)
   claim state.keeps_rules(old state, tx.now)
 
-  expire(edit state, tx.now)
+  expiries.expire(edit state, tx.now)
   before = copy state
 
   // Both rosters are the saved one, so nobody is a transfer.

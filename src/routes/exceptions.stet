@@ -3,14 +3,11 @@ import error
 import json { Json }
 import time
 import server/http { Request, Response }
-import server/jobs
-import server/saved_state { Tx }
 import server/verbs { Verbs }
 import /src/access { Admin }
 import /src/membership { Exception, Reason }
 import /src/recording
 import /src/staff { Name }
-import /src/state { Expiry, State, database }
 import ./limits
 
 pub fn add_routes(edit router: http.Router<Text>) {
@@ -18,10 +15,6 @@ pub fn add_routes(edit router: http.Router<Text>) {
   router.with(limits.bulk, bulk => {
     bulk.write("PUT /groups/:name/exceptions/:person", grant)
     bulk.write("DELETE /groups/:name/exceptions/:person", revoke)
-  })
-
-  router.background(() => {
-    jobs.when_due(database, s => s.exceptions.times(it => it.expiry), clear_expired)
   })
 }
 
@@ -52,9 +45,4 @@ fn revoke(by: Admin, request: Request, name: Name, person: Name) -> Response {
     state.exceptions.remove((name, person))
     http.empty(204)
   })
-}
-
-fn clear_expired(edit state: State, edit tx: Tx, key: (Text, Text)) {
-  exception = state.exceptions.get(key) else panic("an exception that's due is there")
-  recording.expire(edit state, tx.now, last: Expiry { at: exception.until, group: key.0 })
 }
