@@ -4,7 +4,7 @@ import tasks
 import server/http { Request, Response }
 import server/rules
 import server/saved_state { Tx }
-import ./directory
+import ./directory/reviews
 import ./expiries
 import ./group { Review }
 import ./history { Cause, Effect, Event }

@@ -58,16 +58,16 @@ fn move_group(edit state: State, name: Str) {
 
 // Admits those whom an older release left out, because it told i from ı.
 fn review_older_data(edit state: State, edit tx: Tx) {
-  claim directory.all_agree(state)
+  claim reviews.all_agree(state)
   claim state.keeps_rules(old state, tx.now)
 
   expiries.expire(edit state, tx.now)
   before = copy state
 
   // Both rosters are the saved one, so nobody is a transfer.
-  roster = directory.saved_roster(state)
+  roster = reviews.saved_roster(state)
   review = Review { previous: roster, roster, now: tx.now, hold: tx.new_id() }
-  _ = directory.review_groups(edit state, review)
+  _ = reviews.review_groups(edit state, review)
   state.is_reviewed = true
 
   // If there's no history, it begins here, and each member gets one entry from `record_members`.

@@ -4,7 +4,7 @@ import json { Json }
 import server/http { Request, Response }
 import server/verbs { Verbs }
 import /src/access { Admin, Reader }
-import /src/directory
+import /src/directory/edits
 import /src/policy { BadRule, Policy }
 import /src/recording
 import /src/staff { Name }
@@ -47,14 +47,14 @@ fn define(by: Admin, request: Request, name: Name, policy: Policy) -> Response {
   policy.validate() catch bad { fail refusal(bad) }
   recording.write(request, by.caller, :edit, (state, tx) => {
     status: u16 = if state.policies.has(name) { 200 } else { 201 }
-    http.json_of(status, directory.define_group(edit state, edit tx, name, policy))
+    http.json_of(status, edits.define_group(edit state, edit tx, name, policy))
   })
 }
 
 fn delete(by: Admin, request: Request, name: Name) -> Response {
   recording.write(request, by.caller, :edit, (state, tx) => {
     if not state.policies.has(name) { fail error.not_found() }
-    if not directory.delete_group(edit state, name, tx.now) {
+    if not edits.delete_group(edit state, name, tx.now) {
       fail error.conflict("The group still has members.", code: "not_empty")
     }
 

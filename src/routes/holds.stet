@@ -5,7 +5,7 @@ import json { Json }
 import server/http { Request, Response }
 import server/verbs { Verbs }
 import /src/access { Admin, Reader }
-import /src/directory
+import /src/directory/removals
 import /src/recording
 import /src/staff { Name }
 import /src/state { State, database }
@@ -48,6 +48,6 @@ fn holds_in(state: State, name: Str, now: Moment) -> List<HoldView> {
 
 fn confirm(by: Admin, request: Request, name: Name, hold: Str) -> Response {
   recording.write(request, by.caller, :confirm, (state, tx) => {
-    http.json_of(200, error.found(directory.confirm_hold(edit state, name, hold, tx.now)))
+    http.json_of(200, error.found(removals.confirm_hold(edit state, name, hold, tx.now)))
   })
 }

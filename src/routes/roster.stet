@@ -4,7 +4,8 @@ import json { Json }
 import server/http { Request, Response }
 import server/verbs { Verbs }
 import /src/access { Submitter }
-import /src/directory
+import /src/directory/departures
+import /src/directory/rosters
 import /src/recording
 import /src/staff { Job, Label, Name, Roster }
 import /src/state { database }
@@ -63,12 +64,12 @@ fn Submission.roster(self) -> Roster {
 fn replace_roster(by: Submitter, request: Request, submission: Submission) -> Response {
   roster = request.compute(() => submission.roster())
   recording.write(request, by.caller, :roster, (state, tx) => {
-    http.json_of(200, directory.submit_roster(edit state, edit tx, roster))
+    http.json_of(200, rosters.submit_roster(edit state, edit tx, roster))
   })
 }
 
 fn take_off(by: Submitter, request: Request, person: Name) -> Response {
   recording.write(request, by.caller, :departure, (state, tx) => {
-    http.json_of(200, error.found(directory.take_off_roster(edit state, edit tx, person)))
+    http.json_of(200, error.found(departures.take_off_roster(edit state, edit tx, person)))
   })
 }

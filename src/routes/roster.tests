@@ -1,4 +1,5 @@
 import server/scenarios { anonymous, power_loss, start, wait }
+import /src/directory/reports { Changes, RosterReport }
 import /src/scenes {
   Company, admin, client, entries, grant_for, history_lines, members_of, nightly, put_group, reader,
   sales_rule, submit, with_company, with_server,
@@ -113,14 +114,14 @@ const company = Company {
 }
 
 // Returns the report of a departure in which `person` left these groups, and nothing else changed.
-fn departure_report(people: Int, person: Str, groups: [Str]) -> directory.RosterReport {
-  changes = groups.map(group => directory.Changes { group, left: [person] })
-  directory.RosterReport { people, hired: 0, transferred: 0, departed: 1, groups: changes }
+fn departure_report(people: Int, person: Str, groups: [Str]) -> RosterReport {
+  changes = groups.map(group => Changes { group, left: [person] })
+  RosterReport { people, hired: 0, transferred: 0, departed: 1, groups: changes }
 }
 
-fn report_in(reply: scenarios.Reply) -> directory.RosterReport {
+fn report_in(reply: scenarios.Reply) -> RosterReport {
   expect reply.status() == 200
-  json.decode<directory.RosterReport>(reply.body)
+  json.decode<RosterReport>(reply.body)
 }
 
 test "people are taken off between nights, until a roster lists them again" {

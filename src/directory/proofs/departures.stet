@@ -1,18 +1,4 @@
-part of directory
-
-// Whether the person is out of the group, unless they were held or its headcount says to hold them.
-spec fn is_departure(before: State, after: State, name: Text, person: Text, now: Moment) -> Bool {
-  standing = after.standings.row((name, person))
-  policy = before.policies.row(name) else return true
-  was = before.live_standing((name, person), now) else return standing is none
-  if was.hold() is not none { return standing == was }
-  headcount = before.standings.headcount(name)
-  if headcount.allows_one_more(policy.max_removal_percent, Int(was.status is :matched)) {
-    standing is none
-  } else {
-    standing is some(kept) and kept.hold() is not none and kept.ends_at() == was.ends_at()
-  }
-}
+part of departures
 
 proof fn departure_follows(before: State, after: State, person: Text, now: Moment) {
   require identical(after.policies, before.policies),
@@ -62,18 +48,5 @@ proof fn waits_only_if_over(before: State, after: State, name: Text, person: Tex
         threshold.counts_without(was.standings, person)
       }
     }
-  }
-}
-
-proof fn confirmation_follows(before: State, after: State, name: Text, hold: Text, now: Moment) {
-  require identical(after.policies, before.policies),
-    identical(after.older_groups, before.older_groups)
-  require identical(after.people, before.people)
-  require every key: (Text, Text) { is_confirmation(before, after, key, name, hold, now) }
-  claim holds_first(before, after, now)
-  claim if before.is_settled() { after.is_settled() }
-
-  prove every each: Text { spares(before, after, each, now) } by {
-    threshold.spares_if_matched_stay(before, after, each, now)
   }
 }

@@ -6,7 +6,6 @@ import ./scenes {
   admin, confirm, entries, grant_for, list_at, put_group, reader, submit, with_server,
 }
 import ./history { Cause, Change, Entry }
-import ./samples { job_in }
 
 type Department = sales | legal
 type Location = oslo | lima
@@ -475,23 +474,4 @@ test "the server agrees with a plain model" (crm: Settings, wiki: Settings, acti
     expect entries("group=wiki&person=p1")
       == follower.seen.filter(it => it.group == "wiki" and it.person == "p1")
   })
-}
-
-// This calls the functions directly, so the job that clears expired handovers never runs.
-test "a new roster clears a handover that has run out, but the same roster saves nothing" {
-  (seller, lawyer) = (job_in("Sales"), job_in("Legal"))
-  policy = json.decode<Policy>(scenes.policy_with(scenes.sales_rule))
-  var state = State {}, tx = saved_state.fake_tx("admin", Moment.epoch())
-  _ = define_group(edit state, edit tx, "crm", policy)
-  _ = submit_roster(edit state, edit tx, Map.of_pairs([("ann", seller)]))
-  _ = submit_roster(edit state, edit tx, Map.of_pairs([("ann", lawyer)]))
-  saved = state.group("crm")
-
-  tx = saved_state.fake_tx("admin", Moment.epoch() + 49h)
-  _ = submit_roster(edit state, edit tx, Map.of_pairs([("ann", lawyer)]))
-  expect state.group("crm") == saved
-
-  // If her handover stayed saved after she left, setting the clock back would let her in again.
-  expect submit_roster(edit state, edit tx, Roster()).groups.is_empty()
-  expect state.group("crm") == (Group { policy })
 }

@@ -1,0 +1,123 @@
+// The removals that only an administrator may make: confirming a hold, and ending a handover early.
+import /src/group { Group }
+import /src/staff { Roster }
+import /src/state { State }
+import /src/threshold { holds_first, spares }
+import ./reports { Changes }
+import ./reviews { save }
+
+// Returns none unless the group has such a hold.
+pub fn confirm_hold(edit state: State, name: Str, hold: Str, now: Moment) -> Changes? {
+  claim state.keeps_rules(old state, now)
+
+  // A hold can be confirmed for as long as anyone is in it.
+  claim if (old state).policies.row(name) is not none and (old state).standings.is_in_step() {
+    (result is not none) == any person: Text {
+      (old state).live_standing((name, person), now)?.hold() == hold
+    }
+  }
+
+  // What's saved is that each person in it is let go, and nobody else.
+  claim if result is none { identical(state, old state) }
+  claim identical(state, State { ..old state, standings: state.standings })
+  claim if result is not none and (old state).standings.is_in_step() {
+    every key: (Text, Text) { is_confirmation(old state, state, key, name, hold, now) }
+  }
+
+  // Only those in the hold are read, so this takes no longer in a large group.
+  held = Group {
+    policy: try state.policies.get(name),
+    standings: state.standings.in_hold(name, hold),
+  }
+
+  live = held.as_of(now)
+  if live.standings.is_empty() { return none }
+
+  confirmed = live.confirmed(hold, jobs_of(state, live), now)
+  changes = save(edit state, name, held, confirmed, now)
+  state.standings.trim_hold(name, hold, confirmed.standings)
+  prove if (old state).standings.is_in_step() {
+    state.standings.is_in_step()
+      and every key: (Text, Text) { is_confirmation(old state, state, key, name, hold, now) }
+  }
+
+  proof if (old state).standings.is_in_step() {
+    confirmation_follows(old state, state, name, hold, now)
+  }
+
+  changes
+}
+
+fn jobs_of(state: State, group: Group) -> Roster {
+  claim every person, _ in group.standings { result.get(person) == state.people.row(person) }
+
+  var jobs = Roster()
+  for person, _ in group.standings {
+    invariant every each: Text {
+      jobs.get(each)
+        == if group.standings.has(each) and not _rest.has(each) {
+          state.people.row(each)
+        } else {
+          none
+        }
+    }
+
+    if state.people.get(person) is some(job) { jobs[person] = job }
+  }
+
+  jobs
+}
+
+// Returns false if the person isn't in a handover.
+pub fn end_handover(edit state: State, name: Str, person: Str, now: Moment) -> Bool {
+  claim state.keeps_rules(old state, now)
+
+  // It ends that person's handover, and nothing else.
+  claim result == ((old state).live_standing((name, person), now)?.ends_at() is not none)
+  claim identical(state, State { ..old state, standings: state.standings })
+  claim every key: (Text, Text) {
+    state.standings.row(key)
+      == if result and key == (name, person) { none } else { (old state).standings.row(key) }
+  }
+
+  standing = state.standings.get(name, person) else return false
+  if standing.ends_at() is none or not standing.is_live(now) { return false }
+  state.standings.set(name, person, none)
+  prove every each: Text { spares(old state, state, each, now) } by {
+    threshold.spares_if_matched_stay(old state, state, each, now)
+  }
+
+  true
+}
+
+// The rest is for the claims above.
+
+// Whether this row is let go if it was in the hold, and is otherwise left alone.
+spec fn is_confirmation(
+  before: State,
+  after: State,
+  key: (Text, Text),
+  name: Text,
+  hold: Text,
+  now: Moment,
+) -> Bool {
+  standing = after.standings.row(key)
+  if key.0 == name and before.standings.row(key) is some(was) and was.hold() == hold {
+    group.is_confirmed(was, standing, before.people.row(key.1), now)
+  } else {
+    standing == before.standings.row(key)
+  }
+}
+
+proof fn confirmation_follows(before: State, after: State, name: Text, hold: Text, now: Moment) {
+  require identical(after.policies, before.policies),
+    identical(after.older_groups, before.older_groups)
+  require identical(after.people, before.people)
+  require every key: (Text, Text) { is_confirmation(before, after, key, name, hold, now) }
+  claim holds_first(before, after, now)
+  claim if before.is_settled() { after.is_settled() }
+
+  prove every each: Text { spares(before, after, each, now) } by {
+    threshold.spares_if_matched_stay(before, after, each, now)
+  }
+}
