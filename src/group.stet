@@ -41,7 +41,7 @@ pub fn Standing.hold(self) -> Text? {
 
 pub fn Standing.is_live(self, now: Moment) -> Bool { now < (@ends_at() else return true) }
 
-// A group as it's worked out. The store keeps each standing in a row of its own.
+// A whole group, as it's worked out. The store keeps each standing in a row of its own.
 pub data Group {
   policy: Policy,
   standings: Map<Text, Standing> = Map(),  // by person
@@ -440,39 +440,17 @@ pub fn Standing.departed(
   }
 }
 
-// Returns the group once the removals in `hold` have taken effect.
-pub fn Group.confirmed(self, hold: Str, roster: Roster, now: Moment) -> Group {
-  claim result.policy == @policy
-
-  // Confirming a hold affects nobody who isn't in it, and leaves nobody in it.
-  claim every person, was in @standings {
-    was.hold() == hold or result.standings.get(person) == was
-  }
-
-  claim every person, standing in result.standings {
-    @standings.has(person) and standing.hold() != hold
-  }
-
+// Returns what's left to a member once their hold is confirmed. Their job is none if they aren't on
+// the roster.
+pub fn Standing.confirmed(self, job: Job?, now: Moment) -> Standing? {
   // Those on the roster get what's left of any handover, and the rest get nothing.
-  claim every person, was in @standings {
-    if was.hold() == hold {
-      is_confirmed(was, result.standings.get(person), roster.get(person), now)
-    }
+  claim is_confirmed(self, result, job, now)
+  claim result?.hold() is none
+  claim every policy: Policy {
+    if @hold() is not none and reflects(self, policy, job) { reflects(result, policy, job) }
   }
 
-  claim if @is_settled(roster) { result.is_settled(roster) }
-
-  var standings = Map<Text, Standing>()
-  for person, standing in @standings {
-    if standing.hold() != hold {
-      standings[person] = standing
-    } else if standing.status is :held(_)
-        and standing.released(roster.get(person), now) is some(next) {
-      standings[person] = next
-    }
-  }
-
-  Group { policy: @policy, standings }
+  if @status is :held(_) { @released(job, now) } else { none }
 }
 
 pub spec fn is_confirmed(was: Standing, standing: Standing?, job: Job?, now: Moment) -> Bool {

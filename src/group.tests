@@ -45,8 +45,9 @@ test "a transfer is a member for the whole period, whatever happens to the rules
         roster = ann_at(level)
       }
       :edit_policy(edited) => settings = edited
-      :confirm => if group.standings.get("ann")?.hold() is some(hold) {
-        group = group.confirmed(hold, roster, now)
+      :confirm => if group.standings.get("ann") is some(was) and was.hold() is not none {
+        left = was.confirmed(roster.get("ann"), now)
+        group.standings = if left is some(kept) { Map.of_pairs([("ann", kept)]) } else { Map() }
       }
       :next_day => now += 24h
     }

@@ -1,10 +1,8 @@
 // The removals that only an administrator may make: confirming a hold, and ending a handover early.
-import /src/group { Group }
-import /src/staff { Roster }
+import /src/group { Standing }
 import /src/state { State }
 import /src/threshold { holds_first, spares }
 import ./reports { Changes }
-import ./reviews { save }
 
 // Returns none unless the group has such a hold.
 pub fn confirm_hold(edit state: State, name: Str, hold: Str, now: Moment) -> Changes? {
@@ -20,22 +18,35 @@ pub fn confirm_hold(edit state: State, name: Str, hold: Str, now: Moment) -> Cha
   // What's saved is that each person in it is let go, and nobody else.
   claim if result is none { identical(state, old state) }
   claim identical(state, State { ..old state, standings: state.standings })
+  claim every key: (Text, Text) {
+    (key.0 == name and (old state).standings.row(key)?.hold() == hold)
+      or state.standings.row(key) == (old state).standings.row(key)
+  }
+
   claim if result is not none and (old state).standings.is_in_step() {
     every key: (Text, Text) { is_confirmation(old state, state, key, name, hold, now) }
   }
 
   // Only those in the hold are read, so this takes no longer in a large group.
-  held = Group {
-    policy: try state.policies.get(name),
-    standings: state.standings.in_hold(name, hold),
+  if not state.policies.has(name) { return none }
+  held = state.standings.in_hold(name, hold)
+  if not held.any((_, standing) => standing.is_live(now)) { return none }
+
+  var handovers = Map<Text, Standing>()
+  for person, was in held {
+    invariant every each: Text {
+      if held.get(each) is some(done) and not _rest.has(each) {
+        group.is_confirmed(done, handovers.get(each), state.people.row(each), now)
+      } else {
+        not handovers.has(each)
+      }
+    }
+
+    if was.confirmed(state.people.get(person), now) is some(next) { handovers[person] = next }
   }
 
-  live = held.as_of(now)
-  if live.standings.is_empty() { return none }
-
-  confirmed = live.confirmed(hold, jobs_of(state, live), now)
-  changes = save(edit state, name, held, confirmed, now)
-  state.standings.trim_hold(name, hold, confirmed.standings)
+  changed = state.standings.save(name, held, handovers)
+  state.standings.trim_hold(name, hold, handovers)
   prove if (old state).standings.is_in_step() {
     state.standings.is_in_step()
       and every key: (Text, Text) { is_confirmation(old state, state, key, name, hold, now) }
@@ -45,27 +56,7 @@ pub fn confirm_hold(edit state: State, name: Str, hold: Str, now: Moment) -> Cha
     confirmation_follows(old state, state, name, hold, now)
   }
 
-  changes
-}
-
-fn jobs_of(state: State, group: Group) -> Roster {
-  claim every person, _ in group.standings { result.get(person) == state.people.row(person) }
-
-  var jobs = Roster()
-  for person, _ in group.standings {
-    invariant every each: Text {
-      jobs.get(each)
-        == if group.standings.has(each) and not _rest.has(each) {
-          state.people.row(each)
-        } else {
-          none
-        }
-    }
-
-    if state.people.get(person) is some(job) { jobs[person] = job }
-  }
-
-  jobs
+  Changes.of(state, name, changed, held, handovers, now)
 }
 
 // Returns false if the person isn't in a handover.

@@ -22,6 +22,23 @@ pub data RosterReport is Json {
   groups: List<Changes>,  // only those that had any
 }
 
+// Reports how the standings of these people differ between `before` and `after`.
+pub fn Changes.of(
+  state: State,
+  name: Str,
+  people: [Text],
+  before: Map<Text, Standing>,
+  after: Map<Text, Standing>,
+  now: Moment,
+) -> Changes {
+  var changes = Changes { group: name }
+  for person in people {
+    changes.add(state, person, before.get(person), after.get(person), now)
+  }
+
+  changes
+}
+
 pub fn Changes.add(
   edit self,
   state: State,

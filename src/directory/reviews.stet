@@ -72,34 +72,9 @@ pub fn save_group(
 
   claim if (old state).standings.is_in_step() { state.standings.is_in_step() }
 
-  changes = save(edit state, name, before, after, now)
+  changed = state.standings.save(name, before.standings, after.standings)
   state.standings.trim_holds(name, after.standings)
-  changes
-}
-
-// Saves the standings that differ, and reports them.
-pub fn save(edit state: State, name: Str, before: Group, after: Group, now: Moment) -> Changes {
-  proved require every person: Text {
-    before.standings.get(person) == after.standings.get(person)
-      or before.standings.get(person) == state.standings.row((name, person))
-  }
-
-  claim every key: (Text, Text) {
-    if key.0 == name and before.standings.get(key.1) != after.standings.get(key.1) {
-      state.standings.row(key) == after.standings.get(key.1)
-    } else {
-      state.standings.row(key) == (old state).standings.row(key)
-    }
-  }
-
-  claim if (old state).standings.is_in_step() { state.standings.is_in_step() }
-
-  var changes = Changes { group: name }
-  for person in state.standings.save(name, before.standings, after.standings) {
-    changes.add(state, person, before.standings.get(person), after.standings.get(person), now)
-  }
-
-  changes
+  Changes.of(state, name, changed, before.standings, after.standings, now)
 }
 
 // The rest is terms for the claims above.
