@@ -5,7 +5,7 @@ import /src/policy { Policy }
 import /src/state { State }
 import /src/threshold { spares }
 import ./reports { Changes }
-import ./reviews { has_roster, save_group, saved_roster }
+import ./reviews { has_roster, review_group, saved_roster }
 
 // Creates or changes a group, and applies its rules to the latest roster.
 pub fn define_group(edit state: State, edit tx: Tx, name: Str, policy: Policy) -> Changes {
@@ -29,15 +29,7 @@ pub fn define_group(edit state: State, edit tx: Tx, name: Str, policy: Policy) -
     standings: state.standings.of_group(name),
   }
 
-  live = saved.as_of(tx.now)
-  reviewed = live.reviewed(policy, review)
-  state.policies.put(name, policy)
-  changes = save_group(edit state, name, saved, reviewed, tx.now)
-  proof threshold.review_skips_no_hold(live, reviewed, review)
-  prove state.has_group(name, reviewed)
-  prove (old state).policies.row(name) is none
-    or threshold.has_members(old state, name, live, tx.now)
-  proof threshold.spares_if_one_does(old state, state, name, live, reviewed, tx.now)
+  changes = review_group(edit state, name, saved, policy, review)
   prove every other: Text {
     if other != name { spares(old state, state, other, tx.now) }
   } by {

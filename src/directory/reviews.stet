@@ -1,5 +1,6 @@
 // Bringing whole groups into line with the roster, as a roster, an edit and an upgrade do.
 import /src/group { Group, Review }
+import /src/policy { Policy }
 import /src/staff { Roster }
 import /src/state { State }
 import /src/threshold { holds_first, spares }
@@ -17,12 +18,14 @@ pub fn review_groups(edit state: State, review: Review) -> List<Changes> {
   claim holds_first(old state, state, review.now)
   claim every name: Text { agrees(old state, state, name, review.roster) }
   claim if (old state).standings.is_in_step() { state.standings.is_in_step() }
+  claim every name: Text { state.policies.row(name) == (old state).policies.row(name) }
 
   before = copy state
   var groups = List<Changes>()
   names = before.policies.all().keys()
   for done, name in names {
     invariant if before.standings.is_in_step() { state.standings.is_in_step() }
+    invariant every each: Text { state.policies.row(each) == before.policies.row(each) }
     invariant every key: (Text, Text) {
       names[..done].has(key.0) or state.standings.row(key) == before.standings.row(key)
     }
@@ -40,12 +43,7 @@ pub fn review_groups(edit state: State, review: Review) -> List<Changes> {
     }
 
     saved = before.group(name) else panic("a listed group is there")
-    live = saved.as_of(review.now)
-    reviewed = live.reviewed(saved.policy, review)
-    changes = save_group(edit state, name, saved, reviewed, review.now)
-    proof threshold.review_skips_no_hold(live, reviewed, review)
-    prove state.has_group(name, reviewed) and threshold.has_members(before, name, live, review.now)
-    proof threshold.spares_if_one_does(before, state, name, live, reviewed, review.now)
+    changes = review_group(edit state, name, saved, saved.policy, review)
     if changes != (Changes { group: name }) { groups.push(changes) }
   }
 
@@ -53,28 +51,49 @@ pub fn review_groups(edit state: State, review: Review) -> List<Changes> {
   groups
 }
 
-// Saves a whole group's standings in place of those of `before`, which is how it's saved now.
-pub fn save_group(
+// Reviews one group under `policy`, which may be a new one, and saves the answer. `saved` is the
+// group as it's saved now, or an empty one if it's being created.
+pub fn review_group(
   edit state: State,
   name: Str,
-  before: Group,
-  after: Group,
-  now: Moment,
+  saved: Group,
+  policy: Policy,
+  review: Review,
 ) -> Changes {
+  proved require (state.policies.row(name) else saved.policy) == saved.policy
   proved require every person: Text {
-    state.standings.row((name, person)) == before.standings.get(person)
+    state.standings.row((name, person)) == saved.standings.get(person)
+  }
+
+  claim state.has_group(name, saved.as_of(review.now).reviewed(policy, review))
+  claim every person: Text {
+    group.reflects(state.standings.row((name, person)), policy, review.roster.get(person))
+  }
+
+  claim spares(old state, state, name, review.now)
+  claim if (old state).standings.is_in_step() { state.standings.is_in_step() }
+
+  // It touches no other group.
+  claim every other: Text {
+    other == name or state.policies.row(other) == (old state).policies.row(other)
   }
 
   claim every key: (Text, Text) {
-    state.standings.row(key)
-      == if key.0 == name { after.standings.get(key.1) } else { (old state).standings.row(key) }
+    key.0 == name or state.standings.row(key) == (old state).standings.row(key)
   }
 
-  claim if (old state).standings.is_in_step() { state.standings.is_in_step() }
+  live = saved.as_of(review.now)
+  reviewed = live.reviewed(policy, review)
+  if policy != saved.policy or not state.policies.has(name) { state.policies.put(name, policy) }
+  changed = state.standings.save(name, saved.standings, reviewed.standings)
+  state.standings.trim_holds(name, reviewed.standings)
 
-  changed = state.standings.save(name, before.standings, after.standings)
-  state.standings.trim_holds(name, after.standings)
-  Changes.of(state, name, changed, before.standings, after.standings, now)
+  proof threshold.review_skips_no_hold(live, reviewed, review)
+  prove state.has_group(name, reviewed)
+  prove (old state).policies.row(name) is none
+    or threshold.has_members(old state, name, live, review.now)
+  proof threshold.spares_if_one_does(old state, state, name, live, reviewed, review.now)
+  Changes.of(state, name, changed, saved.standings, reviewed.standings, review.now)
 }
 
 // The rest is terms for the claims above.
