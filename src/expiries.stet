@@ -4,7 +4,7 @@ import server/http
 import server/jobs
 import ./group { Standing }
 import ./history { Event }
-import ./state { Expiry, State, database }
+import ./state { Expiry, State, database, store_agrees }
 
 // A job is called for one row that's due. Entries go in order, so it clears any earlier ones too.
 pub fn add_jobs(edit router: http.Router<Text>) {
@@ -92,6 +92,6 @@ spec fn lost_only_expired(before: State, after: State, now: Moment) -> Bool {
     and (every key: (Text, Text) {
       after.live_standing(key, now) == before.live_standing(key, now)
     })
-    and (if before.is_settled() { after.is_settled() })
+    and (if store_agrees(before) { store_agrees(after) })
     and if before.standings.is_in_step() { after.standings.is_in_step() }
 }

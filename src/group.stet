@@ -200,13 +200,15 @@ pub fn Group.reviewed(self, policy: Policy, review: Review) -> Group {
   // This restates two of those claims, for the proof of `State.rules`.
   claim @is_spared(result, review.roster)
 
-  // A second review against the same roster changes nothing.
-  claim result.is_settled(review.roster)
-  claim if policy == @policy and @is_settled(review.roster) { result.standings == @standings }
-
-  // Nor does a review change any one person whose job the group already reflects.
+  // Everyone agrees with the roster afterwards, and nobody who already did is changed. So a second
+  // review changes nothing.
   claim every person: Text {
-    if policy == @policy and reflects(@standings.get(person), policy, review.roster.get(person)) {
+    person_agrees(result.standings.get(person), policy, review.roster.get(person))
+  }
+
+  claim every person: Text {
+    if policy == @policy
+        and person_agrees(@standings.get(person), policy, review.roster.get(person)) {
       result.standings.get(person) == @standings.get(person)
     }
   }
@@ -265,15 +267,6 @@ pub fn Group.reviewed(self, policy: Policy, review: Review) -> Group {
   spec leaving = @standings.count((person, was) => is_leaving(person, was, matches, review.roster))
   prove if terms.must_wait { let_go == 0 } else { let_go <= leaving }
   prove percent * @standings.size <= @policy.max_removal_percent * @standings.size
-
-  // A settled group keeps each standing, and gains none.
-  prove if policy == @policy and @is_settled(review.roster) {
-    every person, was in @standings { standings.get(person) == was }
-  }
-
-  prove if policy == @policy and @is_settled(review.roster) {
-    every person, _ in standings { @standings.has(person) }
-  }
 
   Group { policy, standings }
 }
@@ -343,25 +336,16 @@ spec fn is_reprieve(was: Standing, standing: Standing) -> Bool {
   standing.status is :matched or (standing.status is :handover(until) and was.ends_at() == until)
 }
 
-// Whether the group already reflects this roster.
-pub spec fn Group.is_settled(self, roster: Roster) -> Bool {
-  every person: Text {
-    reflects(@standings.get(person), @policy, roster.get(person))
-  }
-}
-
-// The same for one person, whose job is none if they aren't on the roster.
-pub spec fn reflects(standing: Standing?, policy: Policy, job: Job?) -> Bool {
-  if standing is some(own) { suits(own, policy, job) } else { not policy.admits(job) }
-}
-
-spec fn suits(standing: Standing, policy: Policy, current_job: Job?) -> Bool {
-  job = current_job else return standing.hold() is not none
+// Whether one person's standing in a group agrees with the roster. Their job is none if they aren't
+// on it, and then only a hold keeps them. src/state.stet says the same of a group and of the store.
+pub spec fn person_agrees(standing: Standing?, policy: Policy, current_job: Job?) -> Bool {
+  own = standing else return not policy.admits(current_job)
+  job = current_job else return own.hold() is not none
   rules = policy.rules_admitting(job)
   if rules.size > 0 {
-    standing.status is :matched and standing.rules == rules
+    own.status is :matched and own.rules == rules
   } else {
-    standing.status is :handover(_) | :held(_)
+    own.status is :handover(_) | :held(_)
   }
 }
 
@@ -447,7 +431,9 @@ pub fn Standing.confirmed(self, job: Job?, now: Moment) -> Standing? {
   claim is_confirmed(self, result, job, now)
   claim result?.hold() is none
   claim every policy: Policy {
-    if @hold() is not none and reflects(self, policy, job) { reflects(result, policy, job) }
+    if @hold() is not none and person_agrees(self, policy, job) {
+      person_agrees(result, policy, job)
+    }
   }
 
   if @status is :held(_) { @released(job, now) } else { none }

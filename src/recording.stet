@@ -9,7 +9,7 @@ import ./expiries
 import ./group { Review }
 import ./history { Cause, Effect, Event }
 import ./membership { Support }
-import ./state { State, database }
+import ./state { State, database, saved_group_agrees }
 
 part upgrade
 

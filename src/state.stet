@@ -106,13 +106,22 @@ pub spec fn State.live_standing(self, key: (Text, Text), now: Moment) -> Standin
   if @standings.row(key) is some(standing) and standing.is_live(now) { standing } else { none }
 }
 
-// Whether every group is in today's tables, and agrees with the saved roster.
-pub spec fn State.is_settled(self) -> Bool {
-  (every name: Text { @older_groups.row(name) is none }) and every key: (Text, Text) {
-    match @policies.row(key.0) {
-      some(policy) => group.reflects(@standings.row(key), policy, @people.row(key.1))
-      none => @standings.row(key) is none
+// Whether the group that's saved under this name agrees with the saved roster. If there's no such
+// group, it has no members.
+pub spec fn saved_group_agrees(state: State, name: Text) -> Bool {
+  every person: Text {
+    standing = state.standings.row((name, person))
+    match state.policies.row(name) {
+      some(policy) => group.person_agrees(standing, policy, state.people.row(person))
+      none => standing is none
     }
+  }
+}
+
+// Whether every group does, and none is still to be upgraded.
+pub spec fn store_agrees(state: State) -> Bool {
+  every name: Text {
+    saved_group_agrees(state, name) and state.older_groups.row(name) is none
   }
 }
 
@@ -121,12 +130,12 @@ pub spec fn State.keeps_rules(self, earlier: State, now: Moment) -> Bool {
   if earlier.standings.is_in_step() {
     @standings.is_in_step()
       and threshold.holds_first(earlier, self, now)
-      and if earlier.is_settled() { @is_settled() }
+      and if store_agrees(earlier) { store_agrees(self) }
   }
 }
 
-pub proof fn new_state_is_settled() {
-  claim State {}.is_settled() and State {}.standings.is_in_step()
+pub proof fn new_store_is_sound() {
+  claim store_agrees(State {}) and State {}.standings.is_in_step()
 }
 
 pub State is saved_state.Stored {

@@ -58,7 +58,10 @@ fn move_group(edit state: State, name: Str) {
 
 // Admits those whom an older release left out, because it told i from ı.
 fn review_older_data(edit state: State, edit tx: Tx) {
-  claim reviews.all_agree(state)
+  claim every name: Text {
+    state.policies.row(name) is none or saved_group_agrees(state, name)
+  }
+
   claim state.keeps_rules(old state, tx.now)
 
   expiries.expire(edit state, tx.now)

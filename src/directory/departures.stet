@@ -1,7 +1,7 @@
 // Taking one person off the roster.
 import server/saved_state { Tx }
 import /src/group { Group, Standing }
-import /src/state { State }
+import /src/state { State, store_agrees }
 import /src/threshold { holds_first, spares }
 import ./reports { Changes, RosterReport }
 

@@ -1,6 +1,6 @@
 // The removals that only an administrator may make: confirming a hold, and ending a handover early.
 import /src/group { Standing }
-import /src/state { State }
+import /src/state { State, store_agrees }
 import /src/threshold { holds_first, spares }
 import ./reports { Changes }
 
@@ -106,7 +106,7 @@ proof fn confirmation_follows(before: State, after: State, name: Text, hold: Tex
   require identical(after.people, before.people)
   require every key: (Text, Text) { is_confirmation(before, after, key, name, hold, now) }
   claim holds_first(before, after, now)
-  claim if before.is_settled() { after.is_settled() }
+  claim if store_agrees(before) { store_agrees(after) }
 
   prove every each: Text { spares(before, after, each, now) } by {
     threshold.spares_if_matched_stay(before, after, each, now)

@@ -2,7 +2,7 @@
 import /src/group { Group, Review }
 import /src/policy { Policy }
 import /src/staff { Roster }
-import /src/state { State }
+import /src/state { State, saved_group_agrees }
 import /src/threshold { holds_first, spares }
 import ./reports { Changes }
 
@@ -13,10 +13,20 @@ pub fn saved_roster(state: State) -> Roster {
 }
 
 pub fn review_groups(edit state: State, review: Review) -> List<Changes> {
+  proved require has_roster(state, review.roster)
+
   // Each saved group is what `Group.reviewed` makes of it.
   claim every name: Text { has_saved_review(old state, state, name, review) }
   claim holds_first(old state, state, review.now)
-  claim every name: Text { agrees(old state, state, name, review.roster) }
+  claim every name: Text {
+    state.policies.row(name) is none or saved_group_agrees(state, name)
+  }
+
+  claim every key: (Text, Text) {
+    state.policies.row(key.0) is not none
+      or state.standings.row(key) == (old state).standings.row(key)
+  }
+
   claim if (old state).standings.is_in_step() { state.standings.is_in_step() }
   claim every name: Text { state.policies.row(name) == (old state).policies.row(name) }
 
@@ -35,7 +45,7 @@ pub fn review_groups(edit state: State, review: Review) -> List<Changes> {
     }
 
     invariant every each: Text {
-      if names[..done].has(each) { agrees(before, state, each, review.roster) }
+      if names[..done].has(each) { saved_group_agrees(state, each) }
     }
 
     invariant every each: Text {
@@ -60,16 +70,14 @@ pub fn review_group(
   policy: Policy,
   review: Review,
 ) -> Changes {
+  proved require has_roster(state, review.roster)
   proved require (state.policies.row(name) else saved.policy) == saved.policy
   proved require every person: Text {
     state.standings.row((name, person)) == saved.standings.get(person)
   }
 
   claim state.has_group(name, saved.as_of(review.now).reviewed(policy, review))
-  claim every person: Text {
-    group.reflects(state.standings.row((name, person)), policy, review.roster.get(person))
-  }
-
+  claim saved_group_agrees(state, name)
   claim spares(old state, state, name, review.now)
   claim if (old state).standings.is_in_step() { state.standings.is_in_step() }
 
@@ -100,25 +108,6 @@ pub fn review_group(
 
 pub spec fn has_roster(state: State, roster: Roster) -> Bool {
   every person: Text { state.people.row(person) == roster.get(person) }
-}
-
-// Whether the group reflects this roster. If there's no such group, nothing has been added to it.
-spec fn agrees(before: State, after: State, name: Text, roster: Roster) -> Bool {
-  every person: Text {
-    match before.policies.row(name) {
-      some(policy) =>
-        group.reflects(after.standings.row((name, person)), policy, roster.get(person))
-      none => after.standings.row((name, person)) == before.standings.row((name, person))
-    }
-  }
-}
-
-pub spec fn all_agree(state: State) -> Bool {
-  every key: (Text, Text) {
-    if state.policies.row(key.0) is some(policy) {
-      group.reflects(state.standings.row(key), policy, state.people.row(key.1))
-    }
-  }
 }
 
 spec fn has_saved_review(before: State, after: State, name: Text, review: Review) -> Bool {

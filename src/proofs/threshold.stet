@@ -2,7 +2,10 @@ part of threshold
 
 // What a review leaves is within the threshold, or lets nobody go.
 pub proof fn review_skips_no_hold(live: Group, after: Group, review: Review) {
-  require after.is_settled(review.roster)
+  require every person: Text {
+    group.person_agrees(after.standings.get(person), after.policy, review.roster.get(person))
+  }
+
   require live.is_spared(after, review.roster)
   claim skips_no_hold(live, after)
 

@@ -13,7 +13,7 @@ proof fn departure_follows(before: State, after: State, person: Text, now: Momen
       or after.standings.row(key) == before.standings.row(key)
   }
 
-  claim if before.is_settled() { after.is_settled() }
+  claim if store_agrees(before) { store_agrees(after) }
   claim if before.standings.is_in_step() { holds_first(before, after, now) }
   claim if before.standings.is_in_step() {
     every name: Text { is_out_or_must_wait(before, after, name, person) }
