@@ -55,10 +55,9 @@ pub fn Headcount.replace(edit self, was: read Standing?, standing: read Standing
   @held += Int(standing?.hold() is not none) - Int(was?.hold() is not none)
 }
 
-// Whether one more may leave without a hold. `were_matched` is 1 if a rule admitted them, or
-// else 0.
-pub spec fn Headcount.allows_one_more(self, percent: Int, were_matched: Int) -> Bool {
-  (leaving, staying) = (@held + 1, @matched - were_matched)
+// Whether one more member may leave without a hold.
+pub spec fn Headcount.allows_one_more(self, percent: Int, was_matched: Bool) -> Bool {
+  (leaving, staying) = (@held + 1, @matched - Int(was_matched))
   leaving * 100 <= percent * (leaving + staying)
 }
 
@@ -197,9 +196,6 @@ pub fn Group.reviewed(self, policy: Policy, review: Review) -> Group {
     review.roster.has(person) or standing.hold() is not none
   }
 
-  // This restates two of those claims, for the proof of `State.rules`.
-  claim @is_spared(result, review.roster)
-
   // Everyone agrees with the roster afterwards, and nobody who already did is changed. So a second
   // review changes nothing.
   claim every person: Text {
@@ -279,20 +275,6 @@ pub spec fn Group.would_lose_too_many(self, policy: Policy, roster: Roster) -> B
     or leaving * 100 > policy.max_removal_percent * (leaving + staying)
 }
 
-// Whether `after` lets nobody go if too many are leaving, and cuts no employee's handover short.
-pub spec fn Group.is_spared(self, after: Group, roster: Roster) -> Bool {
-  every person, was in @standings {
-    (if @would_lose_too_many(after.policy, roster) {
-      not is_let_go(was, after.standings.get(person))
-    })
-      and if was.ends_at() is some(end)
-          and roster.get(person) is some(job)
-          and not after.policy.admits(job) {
-            is_handed_over(was, after.standings.get(person), end)
-          }
-  }
-}
-
 pub spec fn loses_support(was: Standing, policy: Policy, job: Job?) -> Bool {
   match was.status {
     :matched | :held(_) => not policy.admits(job)
@@ -304,12 +286,12 @@ spec fn Review.is_transfer(self, person: Text) -> Bool {
   @roster.get(person) is some(job) and @previous.get(person) != job
 }
 
-spec fn is_let_go(was: Standing, standing: Standing?) -> Bool {
+pub spec fn is_let_go(was: Standing, standing: Standing?) -> Bool {
   kept = standing else return true
   kept.ends_at() is not none and kept.ends_at() != was.ends_at()
 }
 
-spec fn is_handed_over(was: Standing, standing: Standing?, end: Moment) -> Bool {
+pub spec fn is_handed_over(was: Standing, standing: Standing?, end: Moment) -> Bool {
   standing is some(kept) and kept.rules == was.rules and kept.status == :handover(end)
 }
 

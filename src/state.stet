@@ -129,7 +129,7 @@ pub spec fn store_agrees(state: State) -> Bool {
 pub spec fn State.keeps_rules(self, earlier: State, now: Moment) -> Bool {
   if earlier.standings.is_in_step() {
     @standings.is_in_step()
-      and threshold.holds_first(earlier, self, now)
+      and threshold.store_keeps_threshold(earlier, self, now)
       and if store_agrees(earlier) { store_agrees(self) }
   }
 }

@@ -83,15 +83,21 @@ fn leaves(was: Standing, standing: Standing?) -> Bool {
 // The rest is the same rule for proofs, which count whole groups.
 
 // Whether no group has lost more than its threshold without a hold, or been deleted with members.
-pub spec fn holds_first(before: State, after: State, now: Moment) -> Bool {
-  every name: Text { spares(before, after, name, now) }
+pub spec fn store_keeps_threshold(before: State, after: State, now: Moment) -> Bool {
+  every name: Text { saved_group_keeps_threshold(before, after, name, now) }
 }
 
-pub spec fn spares(before: State, after: State, name: Text, now: Moment) -> Bool {
+// The same of the one group that's saved under this name.
+pub spec fn saved_group_keeps_threshold(
+  before: State,
+  after: State,
+  name: Text,
+  now: Moment,
+) -> Bool {
   every was: Group {
     if has_members(before, name, was, now) {
       (after.policies.row(name) is not none or was.standings.is_empty()) and every group: Group {
-        if after.has_group(name, group) { skips_no_hold(was, group) }
+        if after.has_group(name, group) { group_keeps_threshold(was, group) }
       }
     }
   }
@@ -104,8 +110,9 @@ pub spec fn has_members(state: State, name: Text, group: Group, now: Moment) -> 
   }
 }
 
-// An administrator may confirm a hold or end a handover, so this is about everyone else.
-pub spec fn skips_no_hold(before: Group, after: Group) -> Bool {
+// Whether those leaving are within the threshold, or else nobody whom a rule admitted is let go. An
+// administrator may confirm a hold or end a handover, so this says nothing of the other members.
+pub spec fn group_keeps_threshold(before: Group, after: Group) -> Bool {
   opaque
   is_within_threshold(before, after) or every person, was in before.standings {
     not (was.status is :matched and is_let_go(was, after.standings.get(person)))

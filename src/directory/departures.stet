@@ -2,7 +2,7 @@
 import server/saved_state { Tx }
 import /src/group { Group, Standing }
 import /src/state { State, store_agrees }
-import /src/threshold { holds_first, spares }
+import /src/threshold { saved_group_keeps_threshold, store_keeps_threshold }
 import ./reports { Changes, RosterReport }
 
 part proofs/departures
@@ -94,7 +94,7 @@ spec fn is_departure(before: State, after: State, name: Text, person: Text, now:
   was = before.live_standing((name, person), now) else return standing is none
   if was.hold() is not none { return standing == was }
   headcount = before.standings.headcount(name)
-  if headcount.allows_one_more(policy.max_removal_percent, Int(was.status is :matched)) {
+  if headcount.allows_one_more(policy.max_removal_percent, was.status is :matched) {
     standing is none
   } else {
     standing is some(kept) and kept.hold() is not none and kept.ends_at() == was.ends_at()

@@ -3,7 +3,7 @@ import server/saved_state { Tx }
 import /src/group { Group, Review }
 import /src/policy { Policy }
 import /src/state { State }
-import /src/threshold { spares }
+import /src/threshold { saved_group_keeps_threshold }
 import ./reports { Changes }
 import ./reviews { has_roster, review_group, saved_roster }
 
@@ -31,9 +31,9 @@ pub fn define_group(edit state: State, edit tx: Tx, name: Str, policy: Policy) -
 
   changes = review_group(edit state, name, saved, policy, review)
   prove every other: Text {
-    if other != name { spares(old state, state, other, tx.now) }
+    if other != name { saved_group_keeps_threshold(old state, state, other, tx.now) }
   } by {
-    threshold.spares_if_matched_stay(old state, state, other, tx.now)
+    threshold.kept_if_matched_stay(old state, state, other, tx.now)
   }
 
   changes
@@ -49,9 +49,9 @@ pub fn delete_group(edit state: State, name: Str, now: Moment) -> Bool {
   state.standings.trim_holds(name, Map())
   prove every person: Text { state.standings.row((name, person)) is none }
   prove every other: Text {
-    if other != name { spares(old state, state, other, now) }
+    if other != name { saved_group_keeps_threshold(old state, state, other, now) }
   } by {
-    threshold.spares_if_matched_stay(old state, state, other, now)
+    threshold.kept_if_matched_stay(old state, state, other, now)
   }
 
   true

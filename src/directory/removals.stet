@@ -1,7 +1,7 @@
 // The removals that only an administrator may make: confirming a hold, and ending a handover early.
 import /src/group { Standing }
 import /src/state { State, store_agrees }
-import /src/threshold { holds_first, spares }
+import /src/threshold { saved_group_keeps_threshold, store_keeps_threshold }
 import ./reports { Changes }
 
 // Returns none unless the group has such a hold.
@@ -74,8 +74,8 @@ pub fn end_handover(edit state: State, name: Str, person: Str, now: Moment) -> B
   standing = state.standings.get(name, person) else return false
   if standing.ends_at() is none or not standing.is_live(now) { return false }
   state.standings.set(name, person, none)
-  prove every each: Text { spares(old state, state, each, now) } by {
-    threshold.spares_if_matched_stay(old state, state, each, now)
+  prove every each: Text { saved_group_keeps_threshold(old state, state, each, now) } by {
+    threshold.kept_if_matched_stay(old state, state, each, now)
   }
 
   true
@@ -105,10 +105,10 @@ proof fn confirmation_follows(before: State, after: State, name: Text, hold: Tex
     identical(after.older_groups, before.older_groups)
   require identical(after.people, before.people)
   require every key: (Text, Text) { is_confirmation(before, after, key, name, hold, now) }
-  claim holds_first(before, after, now)
+  claim store_keeps_threshold(before, after, now)
   claim if store_agrees(before) { store_agrees(after) }
 
-  prove every each: Text { spares(before, after, each, now) } by {
-    threshold.spares_if_matched_stay(before, after, each, now)
+  prove every each: Text { saved_group_keeps_threshold(before, after, each, now) } by {
+    threshold.kept_if_matched_stay(before, after, each, now)
   }
 }

@@ -3,7 +3,7 @@ import /src/group { Group, Review }
 import /src/policy { Policy }
 import /src/staff { Roster }
 import /src/state { State, saved_group_agrees }
-import /src/threshold { holds_first, spares }
+import /src/threshold { saved_group_keeps_threshold, store_keeps_threshold }
 import ./reports { Changes }
 
 pub fn saved_roster(state: State) -> Roster {
@@ -17,7 +17,7 @@ pub fn review_groups(edit state: State, review: Review) -> List<Changes> {
 
   // Each saved group is what `Group.reviewed` makes of it.
   claim every name: Text { has_saved_review(old state, state, name, review) }
-  claim holds_first(old state, state, review.now)
+  claim store_keeps_threshold(old state, state, review.now)
   claim every name: Text {
     state.policies.row(name) is none or saved_group_agrees(state, name)
   }
@@ -49,7 +49,7 @@ pub fn review_groups(edit state: State, review: Review) -> List<Changes> {
     }
 
     invariant every each: Text {
-      if names[..done].has(each) { spares(before, state, each, review.now) }
+      if names[..done].has(each) { saved_group_keeps_threshold(before, state, each, review.now) }
     }
 
     saved = before.group(name) else panic("a listed group is there")
@@ -78,7 +78,7 @@ pub fn review_group(
 
   claim state.has_group(name, saved.as_of(review.now).reviewed(policy, review))
   claim saved_group_agrees(state, name)
-  claim spares(old state, state, name, review.now)
+  claim saved_group_keeps_threshold(old state, state, name, review.now)
   claim if (old state).standings.is_in_step() { state.standings.is_in_step() }
 
   // It touches no other group.
@@ -96,11 +96,11 @@ pub fn review_group(
   changed = state.standings.save(name, saved.standings, reviewed.standings)
   state.standings.trim_holds(name, reviewed.standings)
 
-  proof threshold.review_skips_no_hold(live, reviewed, review)
+  proof threshold.review_keeps_threshold(live, reviewed, review)
   prove state.has_group(name, reviewed)
   prove (old state).policies.row(name) is none
     or threshold.has_members(old state, name, live, review.now)
-  proof threshold.spares_if_one_does(old state, state, name, live, reviewed, review.now)
+  proof threshold.kept_if_one_copy_keeps(old state, state, name, live, reviewed, review.now)
   Changes.of(state, name, changed, saved.standings, reviewed.standings, review.now)
 }
 

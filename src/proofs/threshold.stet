@@ -1,13 +1,24 @@
 part of threshold
 
 // What a review leaves is within the threshold, or lets nobody go.
-pub proof fn review_skips_no_hold(live: Group, after: Group, review: Review) {
+pub proof fn review_keeps_threshold(live: Group, after: Group, review: Review) {
   require every person: Text {
     group.person_agrees(after.standings.get(person), after.policy, review.roster.get(person))
   }
 
-  require live.is_spared(after, review.roster)
-  claim skips_no_hold(live, after)
+  require if live.would_lose_too_many(after.policy, review.roster) {
+    every person, was in live.standings { not group.is_let_go(was, after.standings.get(person)) }
+  }
+
+  require every person, was in live.standings {
+    if was.ends_at() is some(end)
+        and review.roster.get(person) is some(job)
+        and not after.policy.admits(job) {
+      group.is_handed_over(was, after.standings.get(person), end)
+    }
+  }
+
+  claim group_keeps_threshold(live, after)
 
   prove every person, _ in live.standings {
     stays(after.standings.get(person)) == after.policy.admits(review.roster.get(person))
@@ -28,7 +39,7 @@ pub proof fn review_skips_no_hold(live: Group, after: Group, review: Review) {
 }
 
 // It's enough to check one copy of the group, since any other has the same members.
-pub proof fn spares_if_one_does(
+pub proof fn kept_if_one_copy_keeps(
   before: State,
   after: State,
   name: Text,
@@ -38,31 +49,31 @@ pub proof fn spares_if_one_does(
 ) {
   claim if has_members(before, name, live, now)
       and after.has_group(name, saved)
-      and skips_no_hold(live, saved) {
-    spares(before, after, name, now)
+      and group_keeps_threshold(live, saved) {
+    saved_group_keeps_threshold(before, after, name, now)
   }
 
   if has_members(before, name, live, now)
       and after.has_group(name, saved)
-      and skips_no_hold(live, saved) {
+      and group_keeps_threshold(live, saved) {
     prove every was: Group {
       every group: Group {
         if has_members(before, name, was, now) and after.has_group(name, group) {
-          skips_no_hold(was, group)
+          group_keeps_threshold(was, group)
         }
       }
     } by {
-      same_members_skip_no_hold(live, saved, was, group)
+      same_members_keep_threshold(live, saved, was, group)
     }
   }
 }
 
-proof fn same_members_skip_no_hold(live: Group, saved: Group, was: Group, group: Group) {
+proof fn same_members_keep_threshold(live: Group, saved: Group, was: Group, group: Group) {
   require live.policy == was.policy, saved.policy == group.policy
   require every person: Text { live.standings.get(person) == was.standings.get(person) }
   require every person: Text { saved.standings.get(person) == group.standings.get(person) }
-  require skips_no_hold(live, saved)
-  claim skips_no_hold(was, group)
+  require group_keeps_threshold(live, saved)
+  claim group_keeps_threshold(was, group)
 
   permutation_of_equal_maps(live.standings, was.standings)
   prove was.standings.count((person, _) => stays(group.standings.get(person)))
@@ -77,7 +88,7 @@ proof fn same_members_skip_no_hold(live: Group, saved: Group, was: Group, group:
 
 // A change that keeps the policy, and lets go of nobody whom a rule admits, is within the
 // threshold.
-pub proof fn spares_if_matched_stay(before: State, after: State, name: Text, now: Moment) {
+pub proof fn kept_if_matched_stay(before: State, after: State, name: Text, now: Moment) {
   require after.policies.row(name) == before.policies.row(name)
   require every person: Text {
     if before.standings.row((name, person))?.status is some(:matched) {
@@ -85,11 +96,11 @@ pub proof fn spares_if_matched_stay(before: State, after: State, name: Text, now
     }
   }
 
-  claim spares(before, after, name, now)
+  claim saved_group_keeps_threshold(before, after, name, now)
 }
 
 // So is one that takes out one of them, if the headcount allows it.
-pub proof fn spares_if_one_leaves(
+pub proof fn kept_if_one_leaves(
   before: State,
   after: State,
   name: Text,
@@ -105,31 +116,31 @@ pub proof fn spares_if_one_leaves(
   }
 
   require if before.policies.row(name) is some(policy) {
-    before.standings.headcount(name).allows_one_more(policy.max_removal_percent, 1)
+    before.standings.headcount(name).allows_one_more(policy.max_removal_percent, was_matched: true)
   }
 
-  claim spares(before, after, name, now)
+  claim saved_group_keeps_threshold(before, after, name, now)
 
   prove every was: Group {
     every group: Group {
       if has_members(before, name, was, now) and after.has_group(name, group) {
-        skips_no_hold(was, group)
+        group_keeps_threshold(was, group)
       }
     }
   } by {
     before.standings.counts(name, was.standings)
-    one_leaver_skips_no_hold(was, group, person, before.standings.headcount(name))
+    one_leaver_keeps_threshold(was, group, person, before.standings.headcount(name))
   }
 }
 
-proof fn one_leaver_skips_no_hold(was: Group, group: Group, person: Text, headcount: Headcount) {
+proof fn one_leaver_keeps_threshold(was: Group, group: Group, person: Text, headcount: Headcount) {
   require group.policy == was.policy
   require was.standings.get(person)?.status is some(:matched), not group.standings.has(person)
   require every other, it in was.standings { other == person or group.standings.get(other) == it }
   require was.standings.count((_, it) => it.status is :matched) == headcount.matched
   require was.standings.count((_, it) => it.hold() is not none) <= headcount.held
-  require headcount.allows_one_more(was.policy.max_removal_percent, 1)
-  claim skips_no_hold(was, group)
+  require headcount.allows_one_more(was.policy.max_removal_percent, was_matched: true)
+  claim group_keeps_threshold(was, group)
 
   counts_without(was.standings, person)
   spec staying = was.standings.count((each, _) => stays(group.standings.get(each)))

@@ -14,18 +14,18 @@ proof fn departure_follows(before: State, after: State, person: Text, now: Momen
   }
 
   claim if store_agrees(before) { store_agrees(after) }
-  claim if before.standings.is_in_step() { holds_first(before, after, now) }
+  claim if before.standings.is_in_step() { store_keeps_threshold(before, after, now) }
   claim if before.standings.is_in_step() {
     every name: Text { is_out_or_must_wait(before, after, name, person) }
   }
 
   if before.standings.is_in_step() {
-    prove every name: Text { spares(before, after, name, now) } by {
+    prove every name: Text { saved_group_keeps_threshold(before, after, name, now) } by {
       if before.standings.row((name, person))?.status is some(:matched)
           and after.standings.row((name, person)) is none {
-        threshold.spares_if_one_leaves(before, after, name, person, now)
+        threshold.kept_if_one_leaves(before, after, name, person, now)
       } else {
-        threshold.spares_if_matched_stay(before, after, name, now)
+        threshold.kept_if_matched_stay(before, after, name, now)
       }
     }
 
