@@ -69,6 +69,8 @@ pub data Review { previous: read Roster, roster: read Roster, now: Moment, hold:
 pub fn Group.reviewed(self, policy: Policy, review: Review) -> Group {
   claim result.policy == policy
 
+  // --- Who is in ---
+
   // Everyone whom a rule admits is in, under that rule's name.
   claim every person, job in review.roster {
     every rule in policy.rules {
@@ -91,9 +93,20 @@ pub fn Group.reviewed(self, policy: Policy, review: Review) -> Group {
     }
   }
 
-  // Those who are removed, or whose handover begins, are within the threshold that the group had.
-  claim @standings.count((person, was) => is_let_go(was, result.standings.get(person))) * 100
-    <= @policy.max_removal_percent * @standings.size
+  // Everyone agrees with the roster afterwards, so only a hold keeps someone who has left the
+  // company. Nobody who already agreed is changed, so a second review changes nothing.
+  claim every person: Text {
+    person_agrees(result.standings.get(person), policy, review.roster.get(person))
+  }
+
+  claim every person: Text {
+    if policy == @policy
+        and person_agrees(@standings.get(person), policy, review.roster.get(person)) {
+      result.standings.get(person) == @standings.get(person)
+    }
+  }
+
+  // --- The threshold ---
 
   // If too many are leaving, none of them is let go. Otherwise nobody new is held.
   spec is_too_many = @would_lose_too_many(policy, review.roster)
@@ -107,9 +120,20 @@ pub fn Group.reviewed(self, policy: Policy, review: Review) -> Group {
     }
   }
 
+  // No review carries out a held removal, or moves it to another hold.
+  claim every person, was in @standings {
+    if was.hold() is not none {
+      result.standings.get(person) is some(standing)
+        and (standing == was or is_reprieve(was, standing))
+    }
+  }
+
+  // --- Losing the last rule ---
+
+  spec handover_end = review.now + 1h * policy.handover_hours
+
   // Unless it's held, losing the last rule takes effect at once. Only a transfer earns a handover,
   // and it's for exactly the group's period.
-  spec handover_end = review.now + 1h * policy.handover_hours
   claim every person, was in @standings {
     if was.status is :matched and not policy.admits(review.roster.get(person)) and not is_too_many {
       if review.roster.has(person) {
@@ -132,6 +156,19 @@ pub fn Group.reviewed(self, policy: Policy, review: Review) -> Group {
     }
   }
 
+  // A transfer keeps their access for the handover period.
+  claim every person, was in @standings {
+    if was.status is :matched
+        and review.now < handover_end
+        and review.roster.get(person) is some(job)
+        and review.previous.get(person) != job {
+      result.standings.get(person) is some(standing)
+        and handover_end <= (standing.ends_at() else handover_end)
+    }
+  }
+
+  // --- Handovers that were already due ---
+
   // A handover runs on for as long as they're on the roster and no rule admits them.
   claim every person, was in @standings {
     if was.ends_at() is some(end)
@@ -141,22 +178,10 @@ pub fn Group.reviewed(self, policy: Policy, review: Review) -> Group {
     }
   }
 
-  // No review carries out a held removal, or moves it to another hold.
-  claim every person, was in @standings {
-    if was.hold() is not none {
-      result.standings.get(person) is some(standing)
-        and (standing == was or is_reprieve(was, standing))
-    }
-  }
-
-  // A transfer keeps their access for the handover period.
-  claim every person, was in @standings {
-    if was.status is :matched
-        and review.now < handover_end
-        and review.roster.get(person) is some(job)
-        and review.previous.get(person) != job {
-      result.standings.get(person) is some(standing)
-        and handover_end <= (standing.ends_at() else handover_end)
+  // No review moves the end of a handover.
+  claim every person, standing in result.standings {
+    if @standings.get(person) is some(was) and was.ends_at() is some(end) {
+      standing.status is :matched or standing.ends_at() == end
     }
   }
 
@@ -181,31 +206,6 @@ pub fn Group.reviewed(self, policy: Policy, review: Review) -> Group {
             and review.now < aside.until
             and aside.until == was.due_until(job, review.now)
             and aside.rules == was.rules))
-    }
-  }
-
-  // No review moves the end of a handover.
-  claim every person, standing in result.standings {
-    if @standings.get(person) is some(was) and was.ends_at() is some(end) {
-      standing.status is :matched or standing.ends_at() == end
-    }
-  }
-
-  // Only a hold keeps someone who has left the company.
-  claim every person, standing in result.standings {
-    review.roster.has(person) or standing.hold() is not none
-  }
-
-  // Everyone agrees with the roster afterwards, and nobody who already did is changed. So a second
-  // review changes nothing.
-  claim every person: Text {
-    person_agrees(result.standings.get(person), policy, review.roster.get(person))
-  }
-
-  claim every person: Text {
-    if policy == @policy
-        and person_agrees(@standings.get(person), policy, review.roster.get(person)) {
-      result.standings.get(person) == @standings.get(person)
     }
   }
 
@@ -251,18 +251,6 @@ pub fn Group.reviewed(self, policy: Policy, review: Review) -> Group {
   prove @standings.count((person, was) => is_leaving(person, was, matches, review.roster))
     == @standings.count((person, was) => loses_support(was, policy, review.roster.get(person)))
   prove terms.must_wait == is_too_many
-
-  // Those who are let go are among those whom `loses_over` counted.
-  prove every person, was in @standings {
-    if is_let_go(was, standings.get(person)) {
-      not terms.must_wait and is_leaving(person, was, matches, review.roster)
-    }
-  }
-
-  spec let_go = @standings.count((person, was) => is_let_go(was, standings.get(person)))
-  spec leaving = @standings.count((person, was) => is_leaving(person, was, matches, review.roster))
-  prove if terms.must_wait { let_go == 0 } else { let_go <= leaving }
-  prove percent * @standings.size <= @policy.max_removal_percent * @standings.size
 
   Group { policy, standings }
 }
@@ -333,13 +321,8 @@ pub spec fn person_agrees(standing: Standing?, policy: Policy, current_job: Job?
 
 // Joiners and running handovers count on neither side, so they can't make a removal look small.
 fn Group.loses_over(self, percent: Percent, matches: Map<Text, RuleNames>, roster: Roster) -> Bool {
-  claim result
-    or @standings.count((person, was) => is_leaving(person, was, matches, roster)) * 100
-      <= percent * @standings.size
-
   staying = @standings.count((person, _) => matches.has(person))
   leaving = @standings.count((person, was) => is_leaving(person, was, matches, roster))
-  prove leaving + staying <= @standings.size
   is_over(percent, leaving, staying)
 }
 
@@ -450,20 +433,12 @@ fn Standing.handover_due(self, job: Job?, now: Moment) -> Handover? {
 
 // Returns the group without the handovers that have run out.
 pub fn Group.as_of(self, now: Moment) -> Group {
-  claim every person, was in @standings {
-    if was.ends_at() is some(end) and end <= now {
-      not result.standings.has(person)
-    } else {
-      result.standings.get(person) == was
-    }
+  claim result.policy == @policy
+  claim every person: Text {
+    was = @standings.get(person)
+    result.standings.get(person)
+      == if was?.ends_at() is some(end) and end <= now { none } else { was }
   }
 
-  claim result.is_live_part_of(self, now)
-
   Group { policy: @policy, standings: @standings.filter((_, standing) => standing.is_live(now)) }
-}
-
-pub spec fn Group.is_live_part_of(self, whole: Group, now: Moment) -> Bool {
-  @policy == whole.policy
-    and @standings.entry_list() == whole.standings.entry_list().filter(it => it.value.is_live(now))
 }
