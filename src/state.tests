@@ -1,17 +1,8 @@
 // Each test breaks a rule in `State.rules` on purpose, so that it's noticed if the rule is
 // weakened.
-import ./group { Held, Review }
-import ./policy { Percent, Policy, Rule }
-import ./samples { job_in }
+import ./group { Review }
+import ./samples { for_all_staff, group_of, job_in, today }
 import ./threshold { Who }
-
-const today = Moment.epoch()
-
-fn for_all_staff(percent: Percent) -> Group {
-  policy = Policy { rules: [Rule { name: "all" }], handover_hours: 0, max_removal_percent: percent }
-
-  Group { policy }
-}
 
 fn with_staff(before: Group, people: Str) -> Group {
   roster = Map.of(people.words().list(), person => (copy person, job_in("Sales")))
@@ -67,28 +58,6 @@ test "removals beyond the threshold need confirming" {
   full = with_staff(for_all_staff(50), "ann bo cy di")
   expect least_role_to_save(full, with_staff(for_all_staff(50), "ann bo")) == :anyone
   expect least_role_to_save(full, with_staff(for_all_staff(50), "ann")) == :nobody
-}
-
-// Builds a group that may lose half of its members, whether or not a route could. Each letter is
-// one person: m is matched, w waits in a hold, h is in a handover, H is in a held one, x is in one
-// that has run out, and - isn't there.
-fn group_of(letters: Str, percent: Percent = 50) -> Group {
-  var standings = Map<Text, Standing>()
-  for at, letter in letters.bytes {
-    standings["p{at}"] = Standing {
-      rules: ["all"],
-      status: match letter {
-        'm' => :matched
-        'w' => :held(Held { hold: "hold", old_job: none, handover_until: today + 1h })
-        'h' => :handover(today + 1h)
-        'H' => :held_handover(today + 1h, "hold")
-        'x' => :handover(today)
-        else => continue
-      },
-    }
-  }
-
-  Group { policy: for_all_staff(percent).policy, standings }
 }
 
 // Finds out by running the rules as each role.

@@ -80,7 +80,8 @@ fn leaves(was: Standing, standing: Standing?) -> Bool {
   }
 }
 
-// The rest is the same rule for proofs, which count whole groups.
+// The rest is the same rule for proofs, which count whole groups. Keep it apart from
+// `who_may_save`. src/threshold.tests checks that the two agree.
 
 // Whether no group has lost more than its threshold without a hold, or been deleted with members.
 pub spec fn store_keeps_threshold(before: State, after: State, now: Moment) -> Bool {
