@@ -13,7 +13,7 @@ None.
 7. Only an administrator changes a group's rules or its exceptions.
 8. Replaying the history from its start gives exactly every group's present members and their supports.
 9. An entry that anyone has read never changes or disappears, and none appears before it later.
-10. A request that's refused changes nothing. Neither it nor one that changes nobody's supports adds an entry of its own.
+10. A request that's refused makes no change or entry of its own, and one that changes nobody's supports adds no entry either.
 11. Taking one person off the roster changes nobody else's job or supports.
 12. Writing a department or a location in another case never changes anyone's memberships.
 13. A roster within README.md's limits is never refused for its size.

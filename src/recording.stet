@@ -1,5 +1,5 @@
-// Every change to the stored data goes through here, and is saved together with its entries in the
-// history. A route's come from comparing the tables before and after, so it can't leave one out.
+// Every route's change goes through here, and is saved together with its entries in the history.
+// Those come from comparing the tables before and after, so it can't leave one out.
 import tasks
 import server/http { Request, Response }
 import server/rules
